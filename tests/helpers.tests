@@ -1,0 +1,20 @@
+import navstack { Navigator, Screen }
+
+pub type App = Navigator<Text>
+
+// Two tabs, whose roots are "home" and "account".
+pub fn two_tabs() -> App { App.new(["home", "account"]) }
+
+pub fn names(screens: [Screen<Text>]) -> Text {
+  screens.map(screen => screen.destination).join(" ")
+}
+
+// The whole layout on one line, as in "[home item] account", where the selected tab is in brackets.
+pub fn picture(app: App) -> Text {
+  var parts = List<Text>()
+  for tab, stack in app.tabs() {
+    parts.push(if tab == app.selected_tab() { "[{names(stack)}]" } else { names(stack) })
+  }
+
+  parts.join(" ")
+}
