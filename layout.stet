@@ -12,8 +12,9 @@ pub ScreenId is Equal
 pub data Screen<D: Owned + Copy> { id: ScreenId, destination: D }
 
 type Layout<D: Owned + Copy> {
-  // A stack for each tab, from the bottom up.
+  // A stack for each tab, and then one for each flow. Each goes from the bottom up.
   stacks: List<List<Screen<D>>> = [],
+  tab_count: Size = 0,
   selected_tab: Size = 0,
   // How many screens have ever been opened, which is also the next one's number.
   opened: Size = 0,
@@ -21,8 +22,12 @@ type Layout<D: Owned + Copy> {
 
 type Position { stack: Size, height: Size }
 
+fn Layout.has_flow(self) -> Bool { @stacks.size > @tab_count }
+
 // The stack that the user is on.
-fn Layout.front(self) -> Size { @selected_tab }
+fn Layout.front(self) -> Size {
+  if @has_flow() { @stacks.size - 1 } else { @selected_tab }
+}
 
 fn Layout.find(self, id: ScreenId) -> Position? {
   for stack, screens in @stacks {

@@ -1,4 +1,5 @@
-// Keeps track of where someone is in an application, as a stack of screens for each tab.
+// Keeps track of where someone is in an application, as a stack of screens for each tab, with modal
+// flows above them.
 //
 // `D` is your type for destinations. A navigation is a list of steps, which happens wholly or not
 // at all.
@@ -16,7 +17,7 @@ pub data Report<D: Owned + Copy> {
 }
 
 // Why a navigation is impossible. A call that fails has changed nothing.
-pub type Problem = no_tabs | no_such_tab(Int) | at_root | not_open
+pub type Problem = no_tabs | no_such_tab(Int) | at_root | not_open | no_flow | flow_is_open
 
 Problem is Shown {
   fn text(self) -> Text {
@@ -25,6 +26,8 @@ Problem is Shown {
       :no_such_tab(tab) => "there is no tab {tab}"
       :at_root => "a tab's first screen can't be closed"
       :not_open => "that screen is no longer open"
+      :no_flow => "there is no flow to dismiss"
+      :flow_is_open => "a tab can't be selected while a flow is open"
     }
   }
 }
@@ -48,7 +51,10 @@ pub fn Navigator.current(self) -> read Screen<D> {
 pub fn Navigator.stack(self) -> [Screen<D>] { @layout.stacks[@layout.front()] }
 
 // Each tab's stack, from the bottom up.
-pub fn Navigator.tabs(self) -> [List<Screen<D>>] { @layout.stacks }
+pub fn Navigator.tabs(self) -> [List<Screen<D>>] { @layout.stacks[..@layout.tab_count] }
+
+// Each modal flow's stack. The first is just above the selected tab, and the user is on the last.
+pub fn Navigator.flows(self) -> [List<Screen<D>>] { @layout.stacks[@layout.tab_count..] }
 
 // The selected tab's position in `tabs()`.
 pub fn Navigator.selected_tab(self) -> Size { @layout.selected_tab }

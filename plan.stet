@@ -7,15 +7,21 @@ part of navstack
 pub type Step<D: Owned + Copy> =
   // Opens a screen above the current one.
   | push(D)
+  // Starts a modal flow, which is a new stack above the current one.
+  | present(D)
   // Closes the current screen, and opens another in its place.
   | replace(D)
-  // Closes the current screen.
+  // Closes the current screen. If that's the only one in a flow, the flow ends.
   | back
   // Makes a screen the current one, by selecting its tab and closing whatever covers it.
   | back_to(ScreenId)
   // Closes all but the first screen of the current stack.
   | back_to_root
-  // Shows another tab. The one that was showing keeps its stack.
+  // Closes the topmost flow.
+  | dismiss
+  // Closes every flow, if there are any.
+  | dismiss_all
+  // Shows another tab. The one that was showing keeps its stack. No flow may be open.
   | select_tab(Int)
   // Closes every screen, and starts again with a tab for each of these roots.
   | reset(List<D>)
@@ -37,22 +43,26 @@ fn Plan.apply(edit self, step: Step<D>) fails Problem {
   front = @layout.front()
   match step {
     :push(destination) => @open(front, destination)
+    :present(destination) => @open_stack(destination)
     :replace(destination) => {
       @close_top(front)
       @open(front, destination)
     }
-    :back => {
-      if @layout.stacks[front].size == 1 { fail :at_root }
-      @close_top(front)
-    }
+    :back => @close(front, @layout.stacks[front].size - 1)
     :back_to(id) => {
-      position = @layout.find(id) else fail :not_open
-      @layout.selected_tab = position.stack
-      @shorten(position.stack, position.height + 1)
+      Position { stack, height } = @layout.find(id) else fail :not_open
+      if stack < @layout.tab_count { @layout.selected_tab = stack }
+      @uncover(stack, height)
     }
     :back_to_root => @shorten(front, 1)
+    :dismiss => {
+      if not @layout.has_flow() { fail :no_flow }
+      @keep_stacks(front)
+    }
+    :dismiss_all => @keep_stacks(@layout.tab_count)
     :select_tab(tab) => {
-      if not 0 <= tab < @layout.stacks.size { fail :no_such_tab(tab) }
+      if not 0 <= tab < @layout.tab_count { fail :no_such_tab(tab) }
+      if @layout.has_flow() { fail :flow_is_open }
       @layout.selected_tab = tab
     }
     :reset(roots) => @reset(roots)
@@ -63,7 +73,24 @@ fn Plan.reset(edit self, roots: [D]) fails Problem {
   if roots.is_empty() { fail :no_tabs }
   @keep_stacks(0)
   for root in roots { @open_stack(root) }
+  @layout.tab_count = roots.size
   @layout.selected_tab = 0
+}
+
+// Closes the screen that's on top of its stack, and its flow if that leaves it empty.
+fn Plan.close(edit self, stack: Size, height: Size) fails Problem {
+  if height == 0 and stack < @layout.tab_count { fail :at_root }
+  @close_top(stack)
+  if height == 0 { @keep_stacks(stack) }
+}
+
+// Closes whatever covers a screen. Flows cover the selected tab, and none of the others.
+fn Plan.uncover(edit self, stack: Size, height: Size) {
+  if stack >= @layout.tab_count or stack == @layout.selected_tab {
+    @keep_stacks(max(stack + 1, @layout.tab_count))
+  }
+
+  @shorten(stack, height + 1)
 }
 
 fn Plan.open_stack(edit self, destination: D) {

@@ -9,12 +9,14 @@ pub fn names(screens: [Screen<Text>]) -> Text {
   screens.map(screen => screen.destination).join(" ")
 }
 
-// The whole layout on one line, as in "[home item] account", where the selected tab is in brackets.
+// The whole layout on one line, as in "[home item] account (cart)". The selected tab is in
+// brackets, and each flow is in parentheses.
 pub fn picture(app: App) -> Text {
   var parts = List<Text>()
   for tab, stack in app.tabs() {
     parts.push(if tab == app.selected_tab() { "[{names(stack)}]" } else { names(stack) })
   }
 
+  for flow in app.flows() { parts.push("({names(flow)})") }
   parts.join(" ")
 }
