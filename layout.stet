@@ -9,7 +9,12 @@ pub type ScreenId { number: Size }
 pub ScreenId is Equal
 
 // A destination that has been opened. The same destination can be open several times.
-pub data Screen<D: Owned + Copy> { id: ScreenId, destination: D }
+pub data Screen<D: Owned + Copy> {
+  id: ScreenId,
+  destination: D,
+  // It has one if it was opened with `wants_result`.
+  ticket: Ticket?,
+}
 
 type Layout<D: Owned + Copy> {
   // A stack for each tab, and then one for each flow. Each goes from the bottom up.
@@ -29,11 +34,9 @@ fn Layout.front(self) -> Size {
   if @has_flow() { @stacks.size - 1 } else { @selected_tab }
 }
 
-fn Layout.find(self, id: ScreenId) -> Position? {
+fn Layout.find(self, matches: fn(Screen<D>) -> Bool) -> Position? {
   for stack, screens in @stacks {
-    if screens.find_where(screen => screen.id == id) is some(height) {
-      return Position { stack, height }
-    }
+    if screens.find_where(matches) is some(height) { return Position { stack, height } }
   }
 
   none

@@ -3,20 +3,32 @@
 
 part of navstack
 
-// One part of a navigation.
-pub type Step<D: Owned + Copy> =
+// A destination, and how to open it.
+pub data Opening<D: Owned + Copy> { destination: D, wants_result: Bool }
+
+// Says what a step opens, as in `:push(to(:cart))`. With `wants_result`, the screen gets a ticket.
+pub fn to<D: Owned + Copy>(take destination: D, wants_result: Bool = false) -> Opening<D> {
+  Opening { destination, wants_result }
+}
+
+// One part of a navigation. A step that closes a screen cancels its ticket, unless it's `finish`
+// and names that ticket.
+pub type Step<D: Owned + Copy, R: Owned + Copy> =
   // Opens a screen above the current one.
-  | push(D)
+  | push(Opening<D>)
   // Starts a modal flow, which is a new stack above the current one.
-  | present(D)
+  | present(Opening<D>)
   // Closes the current screen, and opens another in its place.
-  | replace(D)
+  | replace(Opening<D>)
   // Closes the current screen. If that's the only one in a flow, the flow ends.
   | back
   // Makes a screen the current one, by selecting its tab and closing whatever covers it.
   | back_to(ScreenId)
   // Closes all but the first screen of the current stack.
   | back_to_root
+  // Closes a ticket's screen and whatever covers it, and settles the ticket with a result. To
+  // finish a whole flow, give the ticket of its first screen. The selected tab doesn't change.
+  | finish(Ticket, R)
   // Closes the topmost flow.
   | dismiss
   // Closes every flow, if there are any.
@@ -27,34 +39,37 @@ pub type Step<D: Owned + Copy> =
   | reset(List<D>)
 
 // The layout that a navigation leads to, and what it opens and closes on the way.
-type Plan<D: Owned + Copy> {
-  layout: Layout<D>,
-  entered: List<Screen<D>> = [],
-  left: List<Screen<D>> = [],
-}
+type Plan<D: Owned + Copy, R: Owned + Copy> { layout: Layout<D>, report: Report<D, R> = Report {} }
 
-fn plan_for<D: Owned + Copy>(layout: Layout<D>, steps: [Step<D>]) -> Plan<D> fails Problem {
-  var plan = Plan { layout }
+fn plan_for<D: Owned + Copy, R: Owned + Copy>(layout: Layout<D>, steps: [Step<D, R>]) -> Plan<D, R>
+    fails Problem {
+  var plan = Plan<D, R> { layout }
   for step in steps { plan.apply(step) }
   plan
 }
 
-fn Plan.apply(edit self, step: Step<D>) fails Problem {
+fn Plan.apply(edit self, step: Step<D, R>) fails Problem {
   front = @layout.front()
   match step {
-    :push(destination) => @open(front, destination)
-    :present(destination) => @open_stack(destination)
-    :replace(destination) => {
-      @close_top(front)
-      @open(front, destination)
+    :push(opening) => @open(front, opening)
+    :present(opening) => @open_stack(opening)
+    :replace(opening) => {
+      @close_top(front, :canceled)
+      @open(front, opening)
     }
-    :back => @close(front, @layout.stacks[front].size - 1)
+    :back => @close(front, @layout.stacks[front].size - 1, :canceled)
     :back_to(id) => {
-      Position { stack, height } = @layout.find(id) else fail :not_open
+      Position { stack, height } = @layout.find(screen => screen.id == id) else fail :not_open
       if stack < @layout.tab_count { @layout.selected_tab = stack }
       @uncover(stack, height)
     }
     :back_to_root => @shorten(front, 1)
+    :finish(ticket, value) => {
+      Position { stack, height } =
+        @layout.find(screen => screen.ticket == ticket) else fail :not_open
+      @uncover(stack, height)
+      @close(stack, height, :returned(value))
+    }
     :dismiss => {
       if not @layout.has_flow() { fail :no_flow }
       @keep_stacks(front)
@@ -72,15 +87,15 @@ fn Plan.apply(edit self, step: Step<D>) fails Problem {
 fn Plan.reset(edit self, roots: [D]) fails Problem {
   if roots.is_empty() { fail :no_tabs }
   @keep_stacks(0)
-  for root in roots { @open_stack(root) }
+  for root in roots { @open_stack(to(root)) }
   @layout.tab_count = roots.size
   @layout.selected_tab = 0
 }
 
 // Closes the screen that's on top of its stack, and its flow if that leaves it empty.
-fn Plan.close(edit self, stack: Size, height: Size) fails Problem {
+fn Plan.close(edit self, stack: Size, height: Size, take outcome: Outcome<R>) fails Problem {
   if height == 0 and stack < @layout.tab_count { fail :at_root }
-  @close_top(stack)
+  @close_top(stack, outcome)
   if height == 0 { @keep_stacks(stack) }
 }
 
@@ -93,9 +108,9 @@ fn Plan.uncover(edit self, stack: Size, height: Size) {
   @shorten(stack, height + 1)
 }
 
-fn Plan.open_stack(edit self, destination: D) {
+fn Plan.open_stack(edit self, opening: Opening<D>) {
   @layout.stacks.push([])
-  @open(@layout.stacks.size - 1, destination)
+  @open(@layout.stacks.size - 1, opening)
 }
 
 // Closes every stack after the first `count`, starting with the last.
@@ -108,19 +123,22 @@ fn Plan.keep_stacks(edit self, count: Size) {
 
 // Closes a stack's screens from the top down, until `size` are left.
 fn Plan.shorten(edit self, stack: Size, size: Size) {
-  while @layout.stacks[stack].size > size { @close_top(stack) }
+  while @layout.stacks[stack].size > size { @close_top(stack, :canceled) }
 }
 
-// Every screen enters through here.
-fn Plan.open(edit self, stack: Size, destination: D) {
-  screen = Screen { id: ScreenId { number: @layout.opened }, destination }
+// Every screen enters through here, and so does every ticket.
+fn Plan.open(edit self, stack: Size, opening: Opening<D>) {
+  id = ScreenId { number: @layout.opened }
+  ticket: Ticket? = if opening.wants_result { Ticket { number: id.number } } else { none }
+  screen = Screen { id, destination: opening.destination, ticket }
   @layout.opened += 1
-  @entered.push(screen)
+  @report.entered.push(screen)
   @layout.stacks[stack].push(screen)
 }
 
-// Every screen leaves through here.
-fn Plan.close_top(edit self, stack: Size) {
+// Every screen leaves through here, which is what settles its ticket.
+fn Plan.close_top(edit self, stack: Size, take outcome: Outcome<R>) {
   screen = @layout.stacks[stack].pop() else panic("only a stack with a screen is closed")
-  @left.push(screen)
+  if screen.ticket is some(ticket) { @report.settled.push(Settlement { ticket, outcome }) }
+  @report.left.push(screen)
 }

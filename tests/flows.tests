@@ -1,8 +1,15 @@
+import navstack { to }
 import ./helpers { App, names, picture, two_tabs }
 
 fn with_two_flows() -> App {
   var app = two_tabs()
-  _ = app.navigate([:push("item"), :present("cart"), :push("pay"), :present("bank"), :push("code")])
+  _ = app.navigate([
+    :push(to("item")),
+    :present(to("cart")),
+    :push(to("pay")),
+    :present(to("bank")),
+    :push(to("code")),
+  ])
   app
 }
 
@@ -11,7 +18,7 @@ test "steps act on the topmost flow" {
   expect picture(app) == "[home item] account (cart pay) (bank code)"
   expect app.current().destination == "code" and names(app.stack()) == "bank code"
 
-  _ = app.navigate([:back_to_root, :replace("wallet")])
+  _ = app.navigate([:back_to_root, :replace(to("wallet"))])
   expect picture(app) == "[home item] account (cart pay) (wallet)"
 }
 
@@ -42,7 +49,7 @@ test "a link to another tab has to dismiss the flows first" {
 
   // The link works the second time too, when there's no flow.
   for _ in 0..2 {
-    _ = app.navigate([:dismiss_all, :select_tab(1), :back_to_root, :push("orders")])
+    _ = app.navigate([:dismiss_all, :select_tab(1), :back_to_root, :push(to("orders"))])
     expect picture(app) == "home item [account orders]"
   }
 }

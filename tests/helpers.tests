@@ -1,6 +1,6 @@
-import navstack { Navigator, Screen }
+import navstack { Navigator, Screen, Step, Ticket }
 
-pub type App = Navigator<Text>
+pub type App = Navigator<Text, Int>
 
 // Two tabs, whose roots are "home" and "account".
 pub fn two_tabs() -> App { App.new(["home", "account"]) }
@@ -19,4 +19,9 @@ pub fn picture(app: App) -> Text {
 
   for flow in app.flows() { parts.push("({names(flow)})") }
   parts.join(" ")
+}
+
+// Takes a step that opens a screen for its result, and returns the ticket.
+pub fn ticket_from(edit app: App, step: Step<Text, Int>) -> Ticket {
+  app.navigate([step]).ticket() else panic("the step issued no ticket")
 }

@@ -1,3 +1,4 @@
+import navstack { to }
 import ./helpers { App, names, picture, two_tabs }
 
 test "a navigator starts on its first tab, and needs one" {
@@ -8,7 +9,7 @@ test "a navigator starts on its first tab, and needs one" {
 
 test "push and back report the screen that came and went" {
   var app = two_tabs()
-  pushed = app.navigate([:push("item")])
+  pushed = app.navigate([:push(to("item"))])
   expect pushed.entered == [app.current()] and pushed.left.is_empty()
   expect names(app.stack()) == "home item"
 
@@ -19,7 +20,7 @@ test "push and back report the screen that came and went" {
 
 test "each tab keeps its stack while another is showing" {
   var app = two_tabs()
-  report = app.navigate([:push("item"), :select_tab(1), :push("orders")])
+  report = app.navigate([:push(to("item")), :select_tab(1), :push(to("orders"))])
   expect picture(app) == "home item [account orders]" and report.left.is_empty()
 
   _ = app.navigate([:back_to_root, :select_tab(0)])
@@ -31,25 +32,30 @@ test "each tab keeps its stack while another is showing" {
 
 test "replace works on a root too" {
   var app = two_tabs()
-  report = app.navigate([:replace("welcome")])
+  report = app.navigate([:replace(to("welcome"))])
   expect names(report.left) == "home" and names(report.entered) == "welcome"
   expect picture(app) == "[welcome] account"
 }
 
 test "back_to tells equal destinations apart, and selects the screen's tab" {
   var app = two_tabs()
-  items = app.navigate([:push("item"), :push("item"), :push("reviews"), :select_tab(1)]).entered
+  items = app.navigate([
+    :push(to("item")),
+    :push(to("item")),
+    :push(to("reviews")),
+    :select_tab(1),
+  ]).entered
   expect names(app.navigate([:back_to(items[0].id)]).left) == "reviews item"
   expect app.current() == items[0]
 
   // The new screen is where the closed one was, but doesn't answer to its id.
-  _ = app.navigate([:push("item")])
+  _ = app.navigate([:push(to("item"))])
   expect app.navigate([:back_to(items[1].id)]) fails :not_open
 }
 
 test "reset closes every tab's screens" {
   var app = two_tabs()
-  _ = app.navigate([:push("item"), :select_tab(1), :push("orders")])
+  _ = app.navigate([:push(to("item")), :select_tab(1), :push(to("orders"))])
   expect app.navigate([:reset([])]) fails :no_tabs
   expect names(app.navigate([:reset(["sign-in"])]).left) == "orders account item home"
   expect picture(app) == "[sign-in]"
@@ -57,13 +63,13 @@ test "reset closes every tab's screens" {
 
 test "an impossible step cancels the steps before it" {
   var app = two_tabs()
-  _ = app.navigate([:push("item")])
-  expect app.navigate([:back, :select_tab(1), :push("orders"), :back, :back]) fails :at_root
+  _ = app.navigate([:push(to("item"))])
+  expect app.navigate([:back, :select_tab(1), :push(to("orders")), :back, :back]) fails :at_root
   expect picture(app) == "[home item] account"
 }
 
 test "a screen that's opened and closed at once is reported both ways" {
   var app = two_tabs()
-  report = app.navigate([:push("splash"), :replace("item")])
+  report = app.navigate([:push(to("splash")), :replace(to("item"))])
   expect names(report.entered) == "splash item" and names(report.left) == "splash"
 }
