@@ -6,10 +6,22 @@
 
 pub module
 
-part layout, plan, tickets
+part guards, layout, plan, tickets
 
-// What a call did. A screen that one navigation both opens and closes is in both lists.
+pub type Status<D: Owned + Copy> =
+  // The whole navigation has happened.
+  | done
+  // The navigation is held until this question is answered.
+  | waiting(Question<D>)
+  // A guard said no, so the navigation was dropped.
+  | refused
+  // The answer was late or repeated, and changed nothing.
+  | ignored
+
+// What a call did. The lists are empty unless the status is `done`. A screen that one navigation
+// both opens and closes is in both `entered` and `left`.
 pub data Report<D: Owned + Copy, R: Owned + Copy> {
+  status: Status<D>,
   // The screens that were opened, in that order.
   entered: List<Screen<D>> = [],
   // The screens that were removed, in that order, so each comes before the one it was covering.
@@ -29,7 +41,7 @@ pub fn Report.outcome(self, ticket: Ticket) -> Outcome<R>? {
 }
 
 // Why a navigation is impossible. A call that fails has changed nothing.
-pub type Problem = no_tabs | no_such_tab(Int) | at_root | not_open | no_flow | flow_is_open
+pub type Problem = no_tabs | no_such_tab(Int) | at_root | not_open | no_flow | flow_is_open | busy
 
 Problem is Shown {
   fn text(self) -> Text {
@@ -40,11 +52,19 @@ Problem is Shown {
       :not_open => "that screen is no longer open"
       :no_flow => "there is no flow to dismiss"
       :flow_is_open => "a tab can't be selected while a flow is open"
+      :busy => "another navigation is waiting for a guard's answer"
     }
   }
 }
 
-pub type Navigator<D: Owned + Copy, R: Owned + Copy> { layout: Layout<D> }
+pub type Navigator<D: Owned + Copy, R: Owned + Copy> {
+  layout: Layout<D>,
+  guarded: Set<ScreenId> = Set(),
+  // The layout can't change while a navigation is held, so its plan never goes stale.
+  held: Held<D, R>? = none,
+  // How many questions have ever been asked, which is also the next one's number.
+  asked: Size = 0,
+}
 
 // Starts with one tab for each of the roots, and the first tab selected.
 pub fn Navigator.new(roots: [D]) -> Navigator<D, R> fails Problem {
@@ -71,9 +91,20 @@ pub fn Navigator.flows(self) -> [List<Screen<D>>] { @layout.stacks[@layout.tab_c
 // The selected tab's position in `tabs()`.
 pub fn Navigator.selected_tab(self) -> Size { @layout.selected_tab }
 
-// Takes the steps in order, as one navigation. If any of them is impossible, none is taken.
+// Takes the steps in order, as one navigation. If any of them is impossible, none is taken. If
+// they would remove a guarded screen, they're held until `answer` is called.
+//
+// This fails with `busy` while another navigation is held. To replace that one, answer no first.
 pub fn Navigator.navigate(edit self, steps: [Step<D, R>]) -> Report<D, R> fails Problem {
-  Plan { layout, report } = plan_for(@layout, steps)
+  if @held is not none { fail :busy }
+  @ask_or_commit(plan_for(@layout, steps), Set())
+}
+
+// Carries out a plan. Nothing else changes the layout.
+fn Navigator.commit(edit self, take plan: Plan<D, R>) -> Report<D, R> {
+  Plan { layout, report, new_guards } = take plan
   @layout = layout
+  @guarded.extend(new_guards)
+  for screen in report.left { _ = @guarded.swap_remove(screen.id) }
   report
 }

@@ -4,11 +4,16 @@
 part of navstack
 
 // A destination, and how to open it.
-pub data Opening<D: Owned + Copy> { destination: D, wants_result: Bool }
+pub data Opening<D: Owned + Copy> { destination: D, wants_result: Bool, is_guarded: Bool }
 
 // Says what a step opens, as in `:push(to(:cart))`. With `wants_result`, the screen gets a ticket.
-pub fn to<D: Owned + Copy>(take destination: D, wants_result: Bool = false) -> Opening<D> {
-  Opening { destination, wants_result }
+// With `is_guarded`, later navigations have to ask before they remove it.
+pub fn to<D: Owned + Copy>(
+  take destination: D,
+  wants_result: Bool = false,
+  is_guarded: Bool = false,
+) -> Opening<D> {
+  Opening { destination, wants_result, is_guarded }
 }
 
 // One part of a navigation. A step that closes a screen cancels its ticket, unless it's `finish`
@@ -39,7 +44,11 @@ pub type Step<D: Owned + Copy, R: Owned + Copy> =
   | reset(List<D>)
 
 // The layout that a navigation leads to, and what it opens and closes on the way.
-type Plan<D: Owned + Copy, R: Owned + Copy> { layout: Layout<D>, report: Report<D, R> = Report {} }
+type Plan<D: Owned + Copy, R: Owned + Copy> {
+  layout: Layout<D>,
+  report: Report<D, R> = Report { status: :done },
+  new_guards: List<ScreenId> = [],
+}
 
 fn plan_for<D: Owned + Copy, R: Owned + Copy>(layout: Layout<D>, steps: [Step<D, R>]) -> Plan<D, R>
     fails Problem {
@@ -132,6 +141,7 @@ fn Plan.open(edit self, stack: Size, opening: Opening<D>) {
   ticket: Ticket? = if opening.wants_result { Ticket { number: id.number } } else { none }
   screen = Screen { id, destination: opening.destination, ticket }
   @layout.opened += 1
+  if opening.is_guarded { @new_guards.push(id) }
   @report.entered.push(screen)
   @layout.stacks[stack].push(screen)
 }

@@ -1,0 +1,75 @@
+// Holds a navigation until each guarded screen that it removes has agreed. They're asked one at a
+// time, in the order that they would leave.
+
+part of navstack
+
+// Names one asking of a guard. A navigator never gives the same id to two questions, even if
+// they're about the same screen. Use it only with the navigator that it came from.
+pub type QuestionId { number: Size }
+
+pub QuestionId is Equal
+
+// Asks whether a screen may be removed.
+pub data Question<D: Owned + Copy> { id: QuestionId, screen: Screen<D> }
+
+pub type Answer = yes | no
+
+type Held<D: Owned + Copy, R: Owned + Copy> {
+  plan: Plan<D, R>,
+  // The screens that have said yes to this plan.
+  agreed: Set<ScreenId>,
+  question: Question<D>,
+}
+
+// The question that a navigation is waiting on, if one is.
+pub fn Navigator.question(self) -> read Question<D>? {
+  if @held is some(held) { held.question } else { none }
+}
+
+pub fn Navigator.is_guarded(self, screen: ScreenId) -> Bool { @guarded.has(screen) }
+
+// Turns an open screen's guard on or off, as when a form gains or loses unsaved changes.
+//
+// A held navigation goes by the guards as they are at each answer, but a question that has been
+// asked still needs its answer.
+pub fn Navigator.set_guard(edit self, screen: ScreenId, is_guarded: Bool) fails Problem {
+  if @layout.find(open => open.id == screen) is none { fail :not_open }
+  if is_guarded {
+    @guarded.add(screen)
+  } else {
+    _ = @guarded.swap_remove(screen)
+
+    // If the guard comes back, it's for new work, which an earlier yes didn't give up.
+    if edit @held is some(held) { _ = held.agreed.swap_remove(screen) }
+  }
+}
+
+// Answers the open question. A yes moves on to the next guard, or completes the navigation if there
+// are no more. A no drops the navigation. An answer to any other question is ignored.
+pub fn Navigator.answer(edit self, question: QuestionId, answer: Answer) -> Report<D, R> {
+  if @question()?.id != question { return Report { status: :ignored } }
+  var held = @held.take() else panic("a question belongs to a held navigation")
+  match answer {
+    :no => Report { status: :refused }
+    :yes => {
+      screen = held.question.screen.id
+      if @is_guarded(screen) { held.agreed.add(screen) }
+      @ask_or_commit(held.plan, held.agreed)
+    }
+  }
+}
+
+fn Navigator.ask_or_commit(
+  edit self,
+  take plan: Plan<D, R>,
+  take agreed: Set<ScreenId>,
+) -> Report<D, R> {
+  screen = plan.report.left.first_where(
+    screen => @is_guarded(screen.id) and not agreed.has(screen.id)
+  ) else return @commit(plan)
+
+  question = Question { id: QuestionId { number: @asked }, screen }
+  @asked += 1
+  @held = Held { plan, agreed, question }
+  Report { status: :waiting(question) }
+}
