@@ -33,6 +33,13 @@ pub fn Navigator.is_guarded(self, screen: ScreenId) -> Bool { @guarded.has(scree
 // A held navigation goes by the guards as they are at each answer, but a question that has been
 // asked still needs its answer.
 pub fn Navigator.set_guard(edit self, screen: ScreenId, is_guarded: Bool) fails Problem {
+  claim identical(@layout, old @layout)
+  claim identical(@held?.plan, (old @held)?.plan) and identical(@question(), (old self).question())
+  claim if fails { identical(self, old self) } else { @is_guarded(screen) == is_guarded }
+  claim every other: ScreenId {
+    other == screen or @is_guarded(other) == (old self).is_guarded(other)
+  }
+
   if @layout.find(open => open.id == screen) is none { fail :not_open }
   if is_guarded {
     @guarded.add(screen)
@@ -47,6 +54,15 @@ pub fn Navigator.set_guard(edit self, screen: ScreenId, is_guarded: Bool) fails 
 // Answers the open question. A yes moves on to the next guard, or completes the navigation if there
 // are no more. A no drops the navigation. An answer to any other question is ignored.
 pub fn Navigator.answer(edit self, question: QuestionId, answer: Answer) -> Report<D, R> {
+  claim if old @held is some(held) and held.question.id == question {
+    @is_answered(question) and match answer {
+      :yes => @holds_or_did(held.plan, old self, result)
+      :no => result.status is :refused and @did_nothing(old self, result) and @held is none
+    }
+  } else {
+    result.status is :ignored and @did_nothing(old self, result) and identical(self, old self)
+  }
+
   if @question()?.id != question { return Report { status: :ignored } }
   var held = @held.take() else panic("a question belongs to a held navigation")
   match answer {
@@ -64,12 +80,22 @@ fn Navigator.ask_or_commit(
   take plan: Plan<D, R>,
   take agreed: Set<ScreenId>,
 ) -> Report<D, R> {
-  screen = plan.report.left.first_where(
-    screen => @is_guarded(screen.id) and not agreed.has(screen.id)
-  ) else return @commit(plan)
+  proved require @held is none
+
+  claim @holds_or_did(old plan, old self, result)
+  claim if @held is some(held) { held.question.id.number == old @asked }
+  claim @asked >= old @asked
+
+  screen = plan.left.first_where(screen => @is_guarded(screen.id) and not agreed.has(screen.id))
+    else return @commit(plan)
 
   question = Question { id: QuestionId { number: @asked }, screen }
   @asked += 1
   @held = Held { plan, agreed, question }
   Report { status: :waiting(question) }
+}
+
+// Whether a question was asked, and is no longer open.
+spec fn Navigator.is_answered(self, question: QuestionId) -> Bool {
+  question.number < @asked and not (@held is some(held) and held.question.id == question)
 }

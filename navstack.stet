@@ -65,6 +65,14 @@ pub type Navigator<D: Owned + Copy, R: Owned + Copy> {
   // How many questions have ever been asked, which is also the next one's number.
   asked: Size = 0,
 }
+  claim if @held is some(held) { held.question.id.number < @asked }
+
+  // A question that has been answered is never open again.
+  claim every pub method {
+    every question: QuestionId {
+      if (old self).is_answered(question) { @is_answered(question) }
+    }
+  }
 
 // Starts with one tab for each of the roots, and the first tab selected.
 pub fn Navigator.new(roots: [D]) -> Navigator<D, R> fails Problem {
@@ -96,15 +104,55 @@ pub fn Navigator.selected_tab(self) -> Size { @layout.selected_tab }
 //
 // This fails with `busy` while another navigation is held. To replace that one, answer no first.
 pub fn Navigator.navigate(edit self, steps: [Step<D, R>]) -> Report<D, R> fails Problem {
+  claim if old @held is not none { fails :busy }
+  claim if fails { identical(self, old self) }
+  claim if old @held is none and plan_for(old @layout, steps) returns plan {
+    succeeds and @holds_or_did(plan, old self, result)
+  }
+
+  claim if succeeds { plan_for(old @layout, steps) returns _ }
+
   if @held is not none { fail :busy }
   @ask_or_commit(plan_for(@layout, steps), Set())
 }
 
 // Carries out a plan. Nothing else changes the layout.
 fn Navigator.commit(edit self, take plan: Plan<D, R>) -> Report<D, R> {
-  Plan { layout, report, new_guards } = take plan
+  Plan { layout, entered, left, settled, new_guards } = take plan
   @layout = layout
   @guarded.extend(new_guards)
-  for screen in report.left { _ = @guarded.swap_remove(screen.id) }
-  report
+  for screen in left { _ = @guarded.swap_remove(screen.id) }
+  Report { status: :done, entered, left, settled }
+}
+
+// The claims are written in terms of these definitions, which are never compiled.
+
+// Whether a call either kept all of a plan for later, or carried all of it out.
+spec fn Navigator.holds_or_did(
+  self,
+  plan: Plan<D, R>,
+  before: Navigator<D, R>,
+  report: Report<D, R>,
+) -> Bool {
+  match report.status {
+    :waiting(question) => @did_nothing(before, report)
+      and @held is some(held)
+      and identical(held.plan, plan)
+      and identical(held.question, question)
+    :done => @held is none
+      and identical(@layout, plan.layout)
+      and identical(report.entered, plan.entered)
+      and identical(report.left, plan.left)
+      and identical(report.settled, plan.settled)
+    :refused | :ignored => false
+  }
+}
+
+// Whether a call left every stack, ticket and guard as it was, and reported no change.
+spec fn Navigator.did_nothing(self, before: Navigator<D, R>, report: Report<D, R>) -> Bool {
+  identical(@layout, before.layout)
+    and identical(@guarded, before.guarded)
+    and report.entered.is_empty()
+    and report.left.is_empty()
+    and report.settled.is_empty()
 }

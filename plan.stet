@@ -46,7 +46,9 @@ pub type Step<D: Owned + Copy, R: Owned + Copy> =
 // The layout that a navigation leads to, and what it opens and closes on the way.
 type Plan<D: Owned + Copy, R: Owned + Copy> {
   layout: Layout<D>,
-  report: Report<D, R> = Report { status: :done },
+  entered: List<Screen<D>> = [],
+  left: List<Screen<D>> = [],
+  settled: List<Settlement<R>> = [],
   new_guards: List<ScreenId> = [],
 }
 
@@ -142,13 +144,13 @@ fn Plan.open(edit self, stack: Size, opening: Opening<D>) {
   screen = Screen { id, destination: opening.destination, ticket }
   @layout.opened += 1
   if opening.is_guarded { @new_guards.push(id) }
-  @report.entered.push(screen)
+  @entered.push(screen)
   @layout.stacks[stack].push(screen)
 }
 
 // Every screen leaves through here, which is what settles its ticket.
 fn Plan.close_top(edit self, stack: Size, take outcome: Outcome<R>) {
   screen = @layout.stacks[stack].pop() else panic("only a stack with a screen is closed")
-  if screen.ticket is some(ticket) { @report.settled.push(Settlement { ticket, outcome }) }
-  @report.left.push(screen)
+  if screen.ticket is some(ticket) { @settled.push(Settlement { ticket, outcome }) }
+  @left.push(screen)
 }
