@@ -80,7 +80,7 @@ fn Navigator.ask_or_commit(
   take plan: Plan<D, R>,
   take agreed: Set<ScreenId>,
 ) -> Report<D, R> {
-  proved require @held is none
+  proved require plan.layout.is_whole() and @held is none
 
   claim @holds_or_did(old plan, old self, result)
   claim if @held is some(held) { held.question.id.number == old @asked }

@@ -35,9 +35,20 @@ fn Layout.front(self) -> Size {
 }
 
 fn Layout.find(self, matches: fn(Screen<D>) -> Bool) -> Position? {
+  claim if result is some(at) {
+    at.stack < @stacks.size
+      and at.height < @stacks[at.stack].size
+      and matches(@stacks[at.stack][at.height])
+  }
+
   for stack, screens in @stacks {
     if screens.find_where(matches) is some(height) { return Position { stack, height } }
   }
 
   none
+}
+
+// Whether there's a screen to show, whichever tab is selected and whichever flows end.
+spec fn Layout.is_whole(self) -> Bool {
+  @selected_tab < @tab_count <= @stacks.size and every stack in @stacks { stack.size > 0 }
 }

@@ -6,6 +6,8 @@
 
 pub module
 
+must only panic explicitly
+
 part guards, layout, plan, tickets
 
 pub type Status<D: Owned + Copy> =
@@ -65,7 +67,10 @@ pub type Navigator<D: Owned + Copy, R: Owned + Copy> {
   // How many questions have ever been asked, which is also the next one's number.
   asked: Size = 0,
 }
-  claim if @held is some(held) { held.question.id.number < @asked }
+  claim @layout.is_whole()
+  claim if @held is some(held) {
+    held.plan.layout.is_whole() and held.question.id.number < @asked
+  }
 
   // A question that has been answered is never open again.
   claim every pub method {
@@ -76,6 +81,8 @@ pub type Navigator<D: Owned + Copy, R: Owned + Copy> {
 
 // Starts with one tab for each of the roots, and the first tab selected.
 pub fn Navigator.new(roots: [D]) -> Navigator<D, R> fails Problem {
+  claim fails == roots.is_empty()
+
   var plan = Plan<D, R> { layout: Layout {} }
   plan.reset(roots)
   Navigator { layout: plan.layout }
@@ -118,6 +125,8 @@ pub fn Navigator.navigate(edit self, steps: [Step<D, R>]) -> Report<D, R> fails 
 
 // Carries out a plan. Nothing else changes the layout.
 fn Navigator.commit(edit self, take plan: Plan<D, R>) -> Report<D, R> {
+  proved require plan.layout.is_whole() and @held is none
+
   Plan { layout, entered, left, settled, new_guards } = take plan
   @layout = layout
   @guarded.extend(new_guards)

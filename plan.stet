@@ -54,12 +54,25 @@ type Plan<D: Owned + Copy, R: Owned + Copy> {
 
 fn plan_for<D: Owned + Copy, R: Owned + Copy>(layout: Layout<D>, steps: [Step<D, R>]) -> Plan<D, R>
     fails Problem {
+  proved require layout.is_whole()
+
+  claim if succeeds { result.layout.is_whole() }
+
   var plan = Plan<D, R> { layout }
-  for step in steps { plan.apply(step) }
+  for step in steps {
+    invariant plan.layout.is_whole()
+
+    plan.apply(step)
+  }
+
   plan
 }
 
 fn Plan.apply(edit self, step: Step<D, R>) fails Problem {
+  proved require @layout.is_whole()
+
+  claim if succeeds { @layout.is_whole() }
+
   front = @layout.front()
   match step {
     :push(opening) => @open(front, opening)
@@ -96,15 +109,25 @@ fn Plan.apply(edit self, step: Step<D, R>) fails Problem {
 }
 
 fn Plan.reset(edit self, roots: [D]) fails Problem {
+  claim fails == roots.is_empty()
+  claim if succeeds { @layout.is_whole() }
+
   if roots.is_empty() { fail :no_tabs }
   @keep_stacks(0)
-  for root in roots { @open_stack(to(root)) }
+  for done, root in roots {
+    invariant @layout.stacks.size == done and every stack in @layout.stacks { stack.size > 0 }
+
+    @open_stack(to(root))
+  }
+
   @layout.tab_count = roots.size
   @layout.selected_tab = 0
 }
 
 // Closes the screen that's on top of its stack, and its flow if that leaves it empty.
 fn Plan.close(edit self, stack: Size, height: Size, take outcome: Outcome<R>) fails Problem {
+  proved require stack < @layout.stacks.size and height == @layout.stacks[stack].size - 1
+
   if height == 0 and stack < @layout.tab_count { fail :at_root }
   @close_top(stack, outcome)
   if height == 0 { @keep_stacks(stack) }
@@ -112,6 +135,14 @@ fn Plan.close(edit self, stack: Size, height: Size, take outcome: Outcome<R>) fa
 
 // Closes whatever covers a screen. Flows cover the selected tab, and none of the others.
 fn Plan.uncover(edit self, stack: Size, height: Size) {
+  proved require @layout.is_whole()
+    and stack < @layout.stacks.size
+    and height < @layout.stacks[stack].size
+
+  claim @layout.is_whole() and @layout.tab_count == old @layout.tab_count
+  claim stack < @layout.stacks.size
+    and identical(@layout.stacks[stack], (old @layout.stacks)[stack][..=height])
+
   if stack >= @layout.tab_count or stack == @layout.selected_tab {
     @keep_stacks(max(stack + 1, @layout.tab_count))
   }
@@ -126,7 +157,13 @@ fn Plan.open_stack(edit self, opening: Opening<D>) {
 
 // Closes every stack after the first `count`, starting with the last.
 fn Plan.keep_stacks(edit self, count: Size) {
+  claim @has_stacks((old @layout.stacks).first_items(count), old self)
+
   while @layout.stacks.size > count {
+    invariant min(count, old @layout.stacks.size) <= @layout.stacks.size <= old @layout.stacks.size
+    invariant @has_stacks((old @layout.stacks)[..@layout.stacks.size], old self)
+    decreases @layout.stacks.size
+
     @shorten(@layout.stacks.size - 1, 0)
     @layout.stacks.pop()
   }
@@ -134,11 +171,30 @@ fn Plan.keep_stacks(edit self, count: Size) {
 
 // Closes a stack's screens from the top down, until `size` are left.
 fn Plan.shorten(edit self, stack: Size, size: Size) {
-  while @layout.stacks[stack].size > size { @close_top(stack, :canceled) }
+  proved require stack < @layout.stacks.size and size <= @layout.stacks[stack].size
+
+  spec stacks = old @layout.stacks
+
+  claim terminates
+  claim @has_stacks(stacks.with_item_at(stack, stacks[stack][..size]), old self)
+
+  while @layout.stacks[stack].size > size {
+    invariant @layout.stacks.size == stacks.size
+      and size <= @layout.stacks[stack].size <= stacks[stack].size
+    invariant @has_stacks(
+      stacks.with_item_at(stack, stacks[stack][..@layout.stacks[stack].size]),
+      old self,
+    )
+    decreases @layout.stacks[stack].size
+
+    @close_top(stack, :canceled)
+  }
 }
 
 // Every screen enters through here, and so does every ticket.
 fn Plan.open(edit self, stack: Size, opening: Opening<D>) {
+  proved require stack < @layout.stacks.size
+
   id = ScreenId { number: @layout.opened }
   ticket: Ticket? = if opening.wants_result { Ticket { number: id.number } } else { none }
   screen = Screen { id, destination: opening.destination, ticket }
@@ -150,7 +206,16 @@ fn Plan.open(edit self, stack: Size, opening: Opening<D>) {
 
 // Every screen leaves through here, which is what settles its ticket.
 fn Plan.close_top(edit self, stack: Size, take outcome: Outcome<R>) {
+  proved require stack < @layout.stacks.size and @layout.stacks[stack].size > 0
+
   screen = @layout.stacks[stack].pop() else panic("only a stack with a screen is closed")
   if screen.ticket is some(ticket) { @settled.push(Settlement { ticket, outcome }) }
   @left.push(screen)
+}
+
+// Whether the layout now has these stacks, with the same tabs as before and the same one selected.
+spec fn Plan.has_stacks(self, stacks: [List<Screen<D>>], before: Plan<D, R>) -> Bool {
+  identical(@layout.stacks, stacks)
+    and @layout.tab_count == before.layout.tab_count
+    and @layout.selected_tab == before.layout.selected_tab
 }
