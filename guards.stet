@@ -54,6 +54,7 @@ pub fn Navigator.set_guard(edit self, screen: ScreenId, is_guarded: Bool) fails 
 // Answers the open question. A yes moves on to the next guard, or completes the navigation if there
 // are no more. A no drops the navigation. An answer to any other question is ignored.
 pub fn Navigator.answer(edit self, question: QuestionId, answer: Answer) -> Report<D, R> {
+  claim accounts_for(old @layout, @layout, result.entered, result.left, result.settled)
   claim if old @held is some(held) and held.question.id == question {
     @is_answered(question) and match answer {
       :yes => @holds_or_did(held.plan, old self, result)
@@ -80,8 +81,9 @@ fn Navigator.ask_or_commit(
   take plan: Plan<D, R>,
   take agreed: Set<ScreenId>,
 ) -> Report<D, R> {
-  proved require plan.layout.is_whole() and @held is none
+  proved require plan.layout.is_whole() and identical(plan.start, @layout) and @held is none
 
+  claim accounts_for(old @layout, @layout, result.entered, result.left, result.settled)
   claim @holds_or_did(old plan, old self, result)
   claim if @held is some(held) { held.question.id.number == old @asked }
   claim @asked >= old @asked

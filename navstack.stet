@@ -8,7 +8,7 @@ pub module
 
 must only panic explicitly
 
-part guards, layout, plan, tickets
+part accounting, guards, layout, plan, tickets
 
 pub type Status<D: Owned + Copy> =
   // The whole navigation has happened.
@@ -68,6 +68,7 @@ pub type Navigator<D: Owned + Copy, R: Owned + Copy> {
   asked: Size = 0,
 }
   claim @layout.is_whole()
+  claim if @held is some(held) { identical(held.plan.start, @layout) }
   claim if @held is some(held) {
     held.plan.layout.is_whole() and held.question.id.number < @asked
   }
@@ -83,7 +84,8 @@ pub type Navigator<D: Owned + Copy, R: Owned + Copy> {
 pub fn Navigator.new(roots: [D]) -> Navigator<D, R> fails Problem {
   claim fails == roots.is_empty()
 
-  var plan = Plan<D, R> { layout: Layout {} }
+  layout = Layout<D> {}
+  var plan = Plan<D, R> { start: proof_only(layout), layout }
   plan.reset(roots)
   Navigator { layout: plan.layout }
 }
@@ -118,6 +120,9 @@ pub fn Navigator.navigate(edit self, steps: [Step<D, R>]) -> Report<D, R> fails 
   }
 
   claim if succeeds { plan_for(old @layout, steps) returns _ }
+  claim if succeeds {
+    accounts_for(old @layout, @layout, result.entered, result.left, result.settled)
+  }
 
   if @held is not none { fail :busy }
   @ask_or_commit(plan_for(@layout, steps), Set())
@@ -127,7 +132,7 @@ pub fn Navigator.navigate(edit self, steps: [Step<D, R>]) -> Report<D, R> fails 
 fn Navigator.commit(edit self, take plan: Plan<D, R>) -> Report<D, R> {
   proved require plan.layout.is_whole() and @held is none
 
-  Plan { layout, entered, left, settled, new_guards } = take plan
+  Plan { layout, entered, left, settled, new_guards, .. } = take plan
   @layout = layout
   @guarded.extend(new_guards)
   for screen in left { _ = @guarded.swap_remove(screen.id) }

@@ -45,22 +45,25 @@ pub type Step<D: Owned + Copy, R: Owned + Copy> =
 
 // The layout that a navigation leads to, and what it opens and closes on the way.
 type Plan<D: Owned + Copy, R: Owned + Copy> {
+  start: ProofOnly<Layout<D>>,
   layout: Layout<D>,
   entered: List<Screen<D>> = [],
   left: List<Screen<D>> = [],
   settled: List<Settlement<R>> = [],
   new_guards: List<ScreenId> = [],
 }
+  claim accounts_for(@start, @layout, @entered, @left, @settled)
+  claim every method { identical(@start, old @start) }
 
 fn plan_for<D: Owned + Copy, R: Owned + Copy>(layout: Layout<D>, steps: [Step<D, R>]) -> Plan<D, R>
     fails Problem {
   proved require layout.is_whole()
 
-  claim if succeeds { result.layout.is_whole() }
+  claim if succeeds { result.layout.is_whole() and identical(result.start, layout) }
 
-  var plan = Plan<D, R> { layout }
+  var plan = Plan<D, R> { start: proof_only(layout), layout }
   for step in steps {
-    invariant plan.layout.is_whole()
+    invariant plan.layout.is_whole() and identical(plan.start, layout)
 
     plan.apply(step)
   }
