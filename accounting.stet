@@ -59,3 +59,17 @@ spec fn accounts_for<D: Owned + Copy, R: Owned + Copy>(
       times_settled(settled, ticket) == tally(left, :ticket(ticket))
     })
 }
+
+// The tickets that were settled with a result, and their results.
+spec fn results_in<R: Owned + Copy>(settled: [Settlement<R>]) -> [(Ticket, R)] {
+  settled.filter_map(settlement => if settlement.outcome is :returned(value) {
+    (settlement.ticket, value)
+  } else {
+    none
+  })
+}
+
+// The tickets that these steps finish, and the results that they give.
+spec fn results_given<D: Owned + Copy, R: Owned + Copy>(steps: [Step<D, R>]) -> [(Ticket, R)] {
+  steps.filter_map(step => if step is :finish(ticket, value) { (ticket, value) } else { none })
+}

@@ -61,8 +61,12 @@ fn plan_for<D: Owned + Copy, R: Owned + Copy>(layout: Layout<D>, steps: [Step<D,
 
   claim if succeeds { result.layout.is_whole() and identical(result.start, layout) }
 
+  // The results that are delivered are exactly those that the steps give, each to its own ticket.
+  claim if succeeds { identical(results_in(result.settled), results_given(steps)) }
+
   var plan = Plan<D, R> { start: proof_only(layout), layout }
-  for step in steps {
+  for done, step in steps {
+    invariant identical(results_in(plan.settled), results_given(steps[..done]))
     invariant plan.layout.is_whole() and identical(plan.start, layout)
 
     plan.apply(step)
@@ -75,6 +79,9 @@ fn Plan.apply(edit self, step: Step<D, R>) fails Problem {
   proved require @layout.is_whole()
 
   claim if succeeds { @layout.is_whole() }
+  claim if succeeds {
+    identical(results_in(@settled), results_in(old @settled) + results_given([step]))
+  }
 
   front = @layout.front()
   match step {
@@ -113,11 +120,13 @@ fn Plan.apply(edit self, step: Step<D, R>) fails Problem {
 
 fn Plan.reset(edit self, roots: [D]) fails Problem {
   claim fails == roots.is_empty()
+  claim @only_canceled(old self)
   claim if succeeds { @layout.is_whole() }
 
   if roots.is_empty() { fail :no_tabs }
   @keep_stacks(0)
   for done, root in roots {
+    invariant @only_canceled(old self)
     invariant @layout.stacks.size == done and every stack in @layout.stacks { stack.size > 0 }
 
     @open_stack(to(root))
@@ -142,6 +151,7 @@ fn Plan.uncover(edit self, stack: Size, height: Size) {
     and stack < @layout.stacks.size
     and height < @layout.stacks[stack].size
 
+  claim @only_canceled(old self)
   claim @layout.is_whole() and @layout.tab_count == old @layout.tab_count
   claim stack < @layout.stacks.size
     and identical(@layout.stacks[stack], (old @layout.stacks)[stack][..=height])
@@ -160,9 +170,11 @@ fn Plan.open_stack(edit self, opening: Opening<D>) {
 
 // Closes every stack after the first `count`, starting with the last.
 fn Plan.keep_stacks(edit self, count: Size) {
+  claim @only_canceled(old self)
   claim @has_stacks((old @layout.stacks).first_items(count), old self)
 
   while @layout.stacks.size > count {
+    invariant @only_canceled(old self)
     invariant min(count, old @layout.stacks.size) <= @layout.stacks.size <= old @layout.stacks.size
     invariant @has_stacks((old @layout.stacks)[..@layout.stacks.size], old self)
     decreases @layout.stacks.size
@@ -179,9 +191,11 @@ fn Plan.shorten(edit self, stack: Size, size: Size) {
   spec stacks = old @layout.stacks
 
   claim terminates
+  claim @only_canceled(old self)
   claim @has_stacks(stacks.with_item_at(stack, stacks[stack][..size]), old self)
 
   while @layout.stacks[stack].size > size {
+    invariant @only_canceled(old self)
     invariant @layout.stacks.size == stacks.size
       and size <= @layout.stacks[stack].size <= stacks[stack].size
     invariant @has_stacks(
@@ -221,4 +235,9 @@ spec fn Plan.has_stacks(self, stacks: [List<Screen<D>>], before: Plan<D, R>) -> 
   identical(@layout.stacks, stacks)
     and @layout.tab_count == before.layout.tab_count
     and @layout.selected_tab == before.layout.selected_tab
+}
+
+// Whether no ticket has been given a result since then.
+spec fn Plan.only_canceled(self, before: Plan<D, R>) -> Bool {
+  identical(results_in(@settled), results_in(before.settled))
 }
