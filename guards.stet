@@ -40,6 +40,11 @@ pub fn Navigator.set_guard(edit self, screen: ScreenId, is_guarded: Bool) fails 
     other == screen or @is_guarded(other) == (old self).is_guarded(other)
   }
 
+  claim every other: ScreenId {
+    @has_agreed(other)
+      == ((old self).has_agreed(other) and (fails or is_guarded or other != screen))
+  }
+
   if @layout.find(open => open.id == screen) is none { fail :not_open }
   if is_guarded {
     @guarded.add(screen)
@@ -62,6 +67,15 @@ pub fn Navigator.answer(edit self, question: QuestionId, answer: Answer) -> Repo
     }
   } else {
     result.status is :ignored and @did_nothing(old self, result) and identical(self, old self)
+  }
+
+  // A yes counts only for the screen that was asked.
+  claim if old @held is some(held) and held.question.id == question and answer is :yes {
+    @heeds_guards(
+      old self,
+      result,
+      id => held.agreed.has(id) or (id == held.question.screen.id and (old self).is_guarded(id)),
+    )
   }
 
   if @question()?.id != question { return Report { status: :ignored } }
@@ -87,6 +101,7 @@ fn Navigator.ask_or_commit(
   claim @holds_or_did(old plan, old self, result)
   claim if @held is some(held) { held.question.id.number == old @asked }
   claim @asked >= old @asked
+  claim @heeds_guards(old self, result, id => (old agreed).has(id))
 
   screen = plan.left.first_where(screen => @is_guarded(screen.id) and not agreed.has(screen.id))
     else return @commit(plan)
@@ -100,4 +115,33 @@ fn Navigator.ask_or_commit(
 // Whether a question was asked, and is no longer open.
 spec fn Navigator.is_answered(self, question: QuestionId) -> Bool {
   question.number < @asked and not (@held is some(held) and held.question.id == question)
+}
+
+// Whether a screen has said yes to the navigation that's held.
+spec fn Navigator.has_agreed(self, screen: ScreenId) -> Bool {
+  @held is some(held) and held.agreed.has(screen)
+}
+
+// Whether a call was right to wait or to go ahead, given the screens that had agreed.
+spec fn Navigator.heeds_guards(
+  self,
+  before: Navigator<D, R>,
+  report: Report<D, R>,
+  has_agreed: fn(ScreenId) -> Bool,
+) -> Bool {
+  if @held is some(held) {
+    // It only waits for a guarded screen that would leave, and has yet to agree.
+    id = held.question.screen.id
+    before.is_guarded(id)
+      and not has_agreed(id)
+      and tally(held.plan.left, :screen(id)) > 0
+      and every other: ScreenId { held.agreed.has(other) == has_agreed(other) }
+  } else {
+    // Each guarded screen has either agreed to leave, or stays and keeps its guard.
+    every id: ScreenId {
+      if before.is_guarded(id) {
+        if tally(report.left, :screen(id)) > 0 { has_agreed(id) } else { @is_guarded(id) }
+      }
+    }
+  }
 }

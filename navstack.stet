@@ -68,6 +68,9 @@ pub type Navigator<D: Owned + Copy, R: Owned + Copy> {
   asked: Size = 0,
 }
   claim @layout.is_whole()
+  claim every mark: Mark {
+    @layout.tally(mark) <= if mark.number() < @layout.opened { 1 } else { 0 }
+  }
   claim if @held is some(held) { identical(held.plan.start, @layout) }
   claim if @held is some(held) {
     held.plan.layout.is_whole() and held.question.id.number < @asked
@@ -124,18 +127,35 @@ pub fn Navigator.navigate(edit self, steps: [Step<D, R>]) -> Report<D, R> fails 
     accounts_for(old @layout, @layout, result.entered, result.left, result.settled)
   }
 
+  // A new navigation starts with nobody's consent.
+  claim if succeeds { @heeds_guards(old self, result, _ => false) }
+
   if @held is not none { fail :busy }
   @ask_or_commit(plan_for(@layout, steps), Set())
 }
 
 // Carries out a plan. Nothing else changes the layout.
 fn Navigator.commit(edit self, take plan: Plan<D, R>) -> Report<D, R> {
-  proved require plan.layout.is_whole() and @held is none
+  proved require plan.layout.is_whole() and identical(plan.start, @layout) and @held is none
+
+  claim every id: ScreenId {
+    @is_guarded(id)
+      == (((old self).is_guarded(id) or (old plan).new_guards.has(id))
+        and tally(result.left, :screen(id)) == 0)
+  }
 
   Plan { layout, entered, left, settled, new_guards, .. } = take plan
   @layout = layout
   @guarded.extend(new_guards)
-  for screen in left { _ = @guarded.swap_remove(screen.id) }
+  spec all_guarded = @guarded
+  for done, screen in left {
+    invariant every id: ScreenId {
+      @guarded.has(id) == (all_guarded.has(id) and tally(left[..done], :screen(id)) == 0)
+    }
+
+    _ = @guarded.swap_remove(screen.id)
+  }
+
   Report { status: :done, entered, left, settled }
 }
 
