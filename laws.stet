@@ -1,0 +1,100 @@
+// What an application can count on over any sequence of calls. These functions are only here for
+// their proofs. Each makes calls as an application would, and claims that its rule held.
+
+part of navstack
+
+type App = Navigator<Text, Int>
+
+type Call = navigate(List<Step<Text, Int>>) | answer(QuestionId, Answer) | set_guard(ScreenId, Bool)
+
+// Returns none if the call fails, or is of a kind that has no report.
+inline fn report_of(edit app: App, call: Call) -> Report<Text, Int>? {
+  match call {
+    :navigate(steps) => app.navigate(steps) catch _ { return none }
+    :answer(question, answer) => app.answer(question, answer)
+    :set_guard(screen, is_guarded) => {
+      app.set_guard(screen, is_guarded) catch _ {}
+      none
+    }
+  }
+}
+
+// How many screens, in all the tabs and flows, have a ticket.
+spec fn holders(app: App, ticket: Ticket) -> Int {
+  claim result == app.layout.tally(:ticket(ticket))
+
+  app.tabs().sum(stack => tally(stack, :ticket(ticket)))
+    + app.flows().sum(stack => tally(stack, :ticket(ticket)))
+}
+
+// A ticket is issued at most once. From then on, it's either on one open screen or has been settled
+// once, and never both or neither.
+internal fn ticket_is_settled_once(
+  edit app: App,
+  calls: [Call],
+  ticket: Ticket,
+) -> ProofOnly<Bool> {
+  claim result
+
+  // If the ticket is on a screen already, that counts as its issue.
+  spec var issued = holders(app, ticket)
+  spec var settled = 0
+  for call in calls {
+    invariant 0 <= settled and issued <= if ticket.number < app.layout.opened { 1 } else { 0 }
+    invariant issued == settled + app.layout.tally(:ticket(ticket))
+
+    report = report_of(edit app, call) else continue
+    spec issued += tally(report.entered, :ticket(ticket))
+    spec settled += times_settled(report.settled, ticket)
+  }
+
+  proof_only(issued <= 1 and holders(app, ticket) + settled == issued)
+}
+
+// Once a question has been answered, another answer to it changes nothing, whatever came between.
+internal fn answer_counts_once(
+  edit app: App,
+  first: Answer,
+  calls: [Call],
+  second: Answer,
+) -> ProofOnly<Bool> {
+  claim result
+
+  question = app.question()?.id else return proof_only(true)
+  _ = app.answer(question, first)
+  for call in calls {
+    invariant app.is_answered(question)
+
+    _ = report_of(edit app, call)
+  }
+
+  spec before = app
+  report = app.answer(question, second)
+  proof_only(report.status is :ignored and identical(app, before))
+}
+
+// While a screen's guard is on, the screen leaves only if it was asked and said yes during the
+// navigation that removes it.
+internal fn work_is_never_lost(edit app: App, calls: [Call], screen: ScreenId) -> Bool {
+  claim result
+
+  if app.question() is not none { return true }
+  var said_yes = false
+  for call in calls {
+    invariant if app.has_agreed(screen) { said_yes }
+
+    was_guarded = app.is_guarded(screen)
+    if app.question() is some(open) {
+      if call is :answer(id, :yes) and id == open.id and open.screen.id == screen {
+        said_yes = true
+      }
+    } else {
+      said_yes = false
+    }
+
+    report = report_of(edit app, call) else continue
+    if was_guarded and not said_yes and report.left.any(gone => gone.id == screen) { return false }
+  }
+
+  true
+}
