@@ -190,19 +190,12 @@ fn Plan.shorten(edit self, stack: Size, size: Size) {
 
   spec stacks = old @layout.stacks
 
-  claim terminates
   claim @only_canceled(old self)
   claim @has_stacks(stacks.with_item_at(stack, stacks[stack][..size]), old self)
 
-  while @layout.stacks[stack].size > size {
+  for height in reverse size..@layout.stacks[stack].size {
     invariant @only_canceled(old self)
-    invariant @layout.stacks.size == stacks.size
-      and size <= @layout.stacks[stack].size <= stacks[stack].size
-    invariant @has_stacks(
-      stacks.with_item_at(stack, stacks[stack][..@layout.stacks[stack].size]),
-      old self,
-    )
-    decreases @layout.stacks[stack].size
+    invariant @has_stacks(stacks.with_item_at(stack, stacks[stack][..height]), old self)
 
     @close_top(stack, :canceled)
   }
