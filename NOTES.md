@@ -11,3 +11,14 @@
 4. A late or repeated answer changes nothing.
 5. What a call reports as entered and left is what really happened.
 6. There is always a screen to show: no tab or flow is ever empty.
+
+## Other rules
+- A tab's root has no guard and no ticket at first. `set_guard` can guard it. A root that `replace` gave a ticket can't be finished, so that ticket can only be canceled.
+- `finish` on a screen in a hidden tab closes screens in that tab alone, and leaves the selected tab and the flows as they are.
+- Screens leave from the top down: the flows first, and then, in a `reset`, the tabs from last to first.
+- An impossible navigation fails before any guard is asked.
+- A guarded screen that one navigation both opens and closes isn't asked, since nobody saw it.
+- A held navigation issues its tickets when it happens, and none if it's refused.
+- A held navigation goes by the guards as they are at each answer. A question that has been asked needs its answer even if that guard is turned off.
+- A yes stands for the rest of its navigation, unless that guard is turned off and on again. Then the screen is asked again.
+- An empty list of steps is a navigation that's done at once, and changes nothing.

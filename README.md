@@ -1,2 +1,81 @@
 # navstack
-Navigation state for Stet programs: a stack of screens for each tab, modal flows above them, tickets for results, and leave guards that can be answered later.
+Keeps track of where someone is in an application: a stack of screens for each tab, with modal flows above them. A screen can return a result through a ticket, and can have a guard that holds a navigation until you answer yes or no. You bring the types for destinations and results. The package draws nothing and calls nothing of yours: each call returns what was entered, left and settled, as plain data.
+
+Add it to a program with `stet add DIR local/navstack`, where DIR is this folder.
+
+```stet
+import local/navstack { Navigator, to }
+
+type Page = catalog | account | checkout | address
+type Reply = town(Text) | paid
+
+fn main() {
+  var app = Navigator<Page, Reply>.new([:catalog, :account])  // A tab for each root.
+  _ = app.navigate([:present(to(:checkout, is_guarded: true))])
+
+  // Open a screen for its result, and later finish it.
+  opened = app.navigate([:push(to(:address, wants_result: true))])
+  ticket = opened.ticket() else panic("no guard is in the way of a push")
+  finished = app.navigate([:finish(ticket, :town("Oslo"))])
+  if finished.outcome(ticket) is some(:returned(:town(name))) { Console.print("Ship to {name}") }
+
+  // These two steps are one navigation. Neither happens until the checkout agrees.
+  var report = app.navigate([:dismiss_all, :select_tab(1)])
+  while report.status is :waiting(question) {
+    Console.print("Leave {question.screen.destination.name}?")
+    report = app.answer(question.id, :yes)  // This can come at any later time.
+  }
+
+  for screen in report.left { Console.print("Left {screen.destination.name}") }
+  Console.print("Now on {app.current().destination.name}")
+}
+```
+
+Pass every report, from `navigate` and from `answer`, to one function of yours, since any of them can settle a ticket. demo/main.stet, a shop in the terminal, does that.
+
+## Calls
+| Call | What it does |
+|-|-|
+| `Navigator<D, R>.new(roots)` | Starts with a tab for each root, and tab 0 selected. |
+| `navigate(steps)` | Takes the steps in order, as one navigation, and returns a Report. If a step is impossible, or another navigation is waiting, it fails with a Problem and changes nothing. |
+| `answer(question_id, :yes)` or `:no` | Answers a guard, and returns a Report. |
+| `set_guard(screen_id, is_guarded)` | Turns an open screen's guard on or off. |
+| `current()`, `stack()`, `tabs()`, `flows()`, `selected_tab()`, `question()`, `is_guarded(screen_id)` | Read the state, to draw it. |
+
+A Report has the lists `entered`, `left` and `settled`, which are empty unless its `status` is `:done`. The other statuses are `:waiting(question)`, `:refused` after a no, and `:ignored` after a late or repeated answer. A screen that one navigation both opens and closes is in `entered` and in `left`, so handle them in that order.
+
+| Step | What it does | Fails with |
+|-|-|-|
+| `:push(to(d))` | Opens a screen above the current one. | |
+| `:present(to(d))` | Starts a modal flow, which has its own stack. Flows can nest. | |
+| `:replace(to(d))` | Swaps the current screen for another, even if it's a root. | |
+| `:back` | Closes the current screen, and its flow if that was the only one. | `:at_root` |
+| `:back_to(screen_id)` | Makes a screen current, by selecting its tab and closing what covers it. | `:not_open` |
+| `:back_to_root` | Closes all but the first screen of the current stack. | |
+| `:finish(ticket, result)` | Closes the ticket's screen and what covers it, and returns the result. A flow is finished by its first screen's ticket. | `:not_open`, `:at_root` |
+| `:dismiss` | Closes the topmost flow. | `:no_flow` |
+| `:dismiss_all` | Closes every flow, if there are any. | |
+| `:select_tab(n)` | Shows another tab. Each keeps its stack. | `:no_such_tab`, `:flow_is_open` |
+| `:reset(roots)` | Closes everything and starts again, as on signing out. | `:no_tabs` |
+
+A screen that's removed in any way but by `:finish` with its own ticket has that ticket canceled.
+
+## Guards
+- A guard is asked when its screen would be removed, even by `:finish`, and not when it's covered or its tab is hidden. To finish without a question, turn the guard off first.
+- Guards are asked one at a time, from the top down. A single no drops the navigation, along with any result that it carried.
+- While one navigation waits, another fails with `:busy`. To replace the one that's waiting, answer no first.
+
+## Limits
+Ids and tickets only mean something to the navigator that gave them out, and a copy of a navigator is a separate one, which settles its own copy of each ticket. A navigation copies the open screens, which took about 2 µs with 100 open and 0.2 ms with 10,000. If a destination is large, keep it in a `Frozen`.
+
+## What's proved
+- A navigation that fails, waits or is refused leaves every stack and ticket as it was. One that's done has applied all that was worked out from its steps.
+- A ticket is issued once, and from then on is either on one open screen or has been settled once, by the call that removed that screen. The results delivered are exactly those that the `:finish` steps gave, each to the ticket that it named.
+- While its guard is on, a screen is removed only if it said yes during that same navigation. A navigation waits only for a guarded screen that it would remove.
+- A late or repeated answer changes nothing.
+- The screens whose ids a report lists as entered and left are the whole difference between before and after, and no id is used twice.
+- No tab or flow is ever empty.
+
+laws.stet states the rules for tickets, guards and answers over any sequence of calls. The proofs are checked for the types that are used here, such as Text destinations with Int results, and not for all types at once.
+
+Some things are only tested, by examples and against a slow model: which screens each step opens and closes, when a step or `set_guard` fails, that `to`'s options take effect, the order of lists and questions, and the methods that read the state or a report.
