@@ -41,6 +41,8 @@ internal fn ticket_is_settled_once(
   spec var settled = 0
   for call in calls {
     invariant 0 <= settled and issued <= if ticket.number < app.layout.opened { 1 } else { 0 }
+
+    // Each call keeps this balance, because its report accounts for all that it changed.
     invariant issued == settled + app.layout.tally(:ticket(ticket))
 
     report = report_of(edit app, call) else continue

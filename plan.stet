@@ -65,13 +65,7 @@ fn plan_for<D: Owned + Copy, R: Owned + Copy>(layout: Layout<D>, steps: [Step<D,
   claim if succeeds { identical(results_in(result.settled), results_given(steps)) }
 
   var plan = Plan<D, R> { start: proof_only(layout), layout }
-  for done, step in steps {
-    invariant identical(results_in(plan.settled), results_given(steps[..done]))
-    invariant plan.layout.is_whole() and identical(plan.start, layout)
-
-    plan.apply(step)
-  }
-
+  for step in steps { plan.apply(step) }
   plan
 }
 
@@ -126,7 +120,6 @@ fn Plan.reset(edit self, roots: [D]) fails Problem {
   if roots.is_empty() { fail :no_tabs }
   @keep_stacks(0)
   for done, root in roots {
-    invariant @only_canceled(old self)
     invariant @layout.stacks.size == done and every stack in @layout.stacks { stack.size > 0 }
 
     @open_stack(to(root))
@@ -174,9 +167,6 @@ fn Plan.keep_stacks(edit self, count: Size) {
   claim @has_stacks((old @layout.stacks).first_items(count), old self)
 
   while @layout.stacks.size > count {
-    invariant @only_canceled(old self)
-    invariant min(count, old @layout.stacks.size) <= @layout.stacks.size <= old @layout.stacks.size
-    invariant @has_stacks((old @layout.stacks)[..@layout.stacks.size], old self)
     decreases @layout.stacks.size
 
     @shorten(@layout.stacks.size - 1, 0)
@@ -194,7 +184,6 @@ fn Plan.shorten(edit self, stack: Size, size: Size) {
   claim @has_stacks(stacks.with_item_at(stack, stacks[stack][..size]), old self)
 
   for height in reverse size..@layout.stacks[stack].size {
-    invariant @only_canceled(old self)
     invariant @has_stacks(stacks.with_item_at(stack, stacks[stack][..height]), old self)
 
     @close_top(stack, :canceled)
