@@ -66,7 +66,7 @@ A screen that's removed in any way but by `:finish` with its own ticket has that
 - While one navigation waits, another fails with `:busy`. To replace the one that's waiting, answer no first.
 
 ## Limits
-Ids and tickets only mean something to the navigator that gave them out, and a copy of a navigator is a separate one, which settles its own copy of each ticket. A navigation copies the open screens, which took about 2 µs with 100 open and 0.2 ms with 10,000. If a destination is large, keep it in a `Frozen`.
+Ids and tickets only mean something to the navigator that gave them out, and a copy of a navigator is a separate one, which settles its own copy of each ticket. A navigation copies the open screens, which took about 2 µs with 50 open and 0.2 ms with 5,000. If a destination is large, keep it in a `Frozen`.
 
 ## What's proved
 - A navigation that fails, waits or is refused leaves every stack and ticket as it was. One that's done has applied all that was worked out from its steps.
