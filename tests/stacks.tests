@@ -1,4 +1,4 @@
-import navstack { to }
+import navstack { Step, to }
 import ./helpers { App, names, picture, two_tabs }
 
 test "a navigator starts on its first tab, and needs one" {
@@ -72,4 +72,18 @@ test "a screen that's opened and closed at once is reported both ways" {
   var app = two_tabs()
   report = app.navigate([:push(to("splash")), :replace(to("item"))])
   expect names(report.entered) == "splash item" and names(report.left) == "splash"
+}
+
+test "an empty navigation is done at once" {
+  var app = two_tabs()
+  report = app.navigate([])
+  expect report.status == :done and report.entered.is_empty() and report.left.is_empty()
+  expect picture(app) == "[home] account"
+}
+
+test "one navigation can open and close a great many screens" {
+  var app = two_tabs()
+  _ = app.navigate(List.filled(10_000, Step<Text, Int>.present(to("flow", wants_result: true))))
+  expect app.navigate([:dismiss_all]).settled.size == 10_000
+  expect picture(app) == "[home] account"
 }
