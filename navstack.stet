@@ -34,11 +34,23 @@ pub data Report<D: Owned + Copy, R: Owned + Copy> {
 
 // The ticket that this call issued, or the last one if there were several.
 pub fn Report.ticket(self) -> Ticket? {
+  claim (result is none) == every screen in @entered { screen.ticket is none }
+  claim every at, screen in @entered {
+    if screen.ticket is not none and every later in @entered[at + 1..] { later.ticket is none } {
+      result == screen.ticket
+    }
+  }
+
   (try @entered.last_where(screen => screen.ticket is not none)).ticket
 }
 
 // How this call settled a ticket, or none if it didn't.
 pub fn Report.outcome(self, ticket: Ticket) -> Outcome<R>? {
+  claim (result is none) == (times_settled(@settled, ticket) == 0)
+  claim if result is some(outcome) {
+    any settlement in @settled { identical(settlement, Settlement { ticket, outcome }) }
+  }
+
   (try @settled.first_where(settlement => settlement.ticket == ticket)).outcome
 }
 

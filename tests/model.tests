@@ -130,6 +130,7 @@ fn Pair.check_progress(edit self, request: Request, report: Report<Int, u8>) {
     :waiting(question) = report.status else panic("a guard wasn't asked")
     expect report == Report<Int, u8> { status: :waiting(question) }
     expect question.screen.destination == page.name and not @questions.has(question.id)
+    expect @seen.has(question.screen) and @app.question() == question
     @questions.push(question.id)
     @request = Request { ..request, asking: page.name }
     return
@@ -145,6 +146,14 @@ fn Pair.check_progress(edit self, request: Request, report: Report<Int, u8>) {
     == next.gone.filter(gone => gone.page.has_ticket).map(gone => gone.outcome)
 
   @seen.extend(report.entered)
+  expect report.left.all(screen => @seen.has(screen))
+  expect report.ticket() == report.entered.filter_map(screen => screen.ticket).last()
+  for screen in @seen {
+    ticket = screen.ticket else continue
+    expect report.outcome(ticket)
+      == next.gone.first_where(gone => gone.page.name == screen.destination)?.outcome
+  }
+
   @settled.extend(report.settled.map(settlement => settlement.ticket))
   @world = next
   @request = none
@@ -165,7 +174,7 @@ fn Pair.check_state(self) {
   expect @app.question()?.screen.destination == @request?.asking
 
   open = (@app.tabs() + @app.flows()).flat_map(stack => stack)
-  expect open.size == @world.pages.size
+  expect open.size == @world.pages.size and open.all(screen => @seen.has(screen))
   for screen in @seen {
     expect @seen.count(other => other.id == screen.id) == 1
     if not open.has(screen) { expect not @app.is_guarded(screen.id) }

@@ -22,6 +22,23 @@ test "a screen has no ticket unless it was asked for" {
   expect app.navigate([:back]).settled.is_empty()
 }
 
+test "a report's ticket is the last one issued, whatever is opened after it" {
+  var app = two_tabs()
+  report = app.navigate([
+    :push(to("cart", wants_result: true)),
+    :push(to("address", wants_result: true)),
+    :push(to("help")),
+  ])
+  expect report.ticket() is some(ticket) and app.stack()[2].ticket == ticket
+  expect app.stack()[2].destination == "address"
+}
+
+test "a report has no ticket if its call only settled one" {
+  var app = two_tabs()
+  _ = ticket_from(edit app, :push(to("picker", wants_result: true)))
+  expect app.navigate([:replace(to("item"))]).ticket() is none
+}
+
 test "every other way to remove a screen cancels its ticket" {
   var app = two_tabs()
   ticket = ticket_from(edit app, :present(to("cart", wants_result: true)))
