@@ -100,3 +100,59 @@ internal fn work_is_never_lost(edit app: App, calls: [Call], screen: ScreenId) -
 
   true
 }
+
+type Place { is_in_flow: Bool, stack: Size, height: Size }
+
+fn screen_at(app: App, place: Place) -> Screen<Text>? {
+  stacks = if place.is_in_flow { app.flows() } else { app.tabs() }
+  (try stacks.get(place.stack)).get(place.height)
+}
+
+// A screen keeps its destination, ticket and place until a report says that it left. The screen in
+// that report is the very one that was open.
+internal fn screen_stays_until_it_leaves(edit app: App, calls: [Call], place: Place) -> Bool {
+  claim result
+
+  screen = screen_at(app, place) else return true
+  for call in calls {
+    invariant screen_at(app, place) == screen
+
+    spec before = app.layout
+    spec stack = if place.is_in_flow { before.tab_count + place.stack } else { place.stack }
+    prove before.has_at(stack, place.height, screen)
+    proof is_counted(before, stack, place.height, :screen(screen.id))
+    prove screen.id.number < before.opened
+    report = report_of(edit app, call) else continue
+    prove tally(report.entered, :screen(screen.id)) == 0
+    prove tally(report.left, :screen(screen.id)) + app.layout.tally(:screen(screen.id)) == 1
+    if report.left.first_where(gone => gone.id == screen.id) is some(gone) {
+      prove tally(report.left, :screen(screen.id)) == 1
+      prove not app.layout.has_at(stack, place.height, screen) by {
+        is_counted(app.layout, stack, place.height, :screen(screen.id))
+      }
+
+      prove tally(report.left, :exactly(screen)) > 0
+      proof same_screen(report.left, screen, gone)
+      return gone == screen
+    }
+
+    prove tally(report.left, :exactly(screen)) == 0
+    prove app.layout.has_at(stack, place.height, screen)
+  }
+
+  screen_at(app, place) == screen
+}
+
+proof fn is_counted(layout: Layout<Text>, stack: Int, height: Int, mark: Mark<Text>) {
+  claim if 0 <= stack < layout.stacks.size
+      and 0 <= height < layout.stacks[stack].size
+      and layout.stacks[stack][height].has(mark) {
+    layout.tally(mark) > 0
+  }
+}
+
+proof fn same_screen(screens: [Screen<Text>], one: Screen<Text>, other: Screen<Text>) {
+  require tally(screens, :screen(one.id)) == 1, tally(screens, :exactly(one)) > 0
+  require screens.has(other), other.id == one.id
+  claim other == one
+}

@@ -80,7 +80,7 @@ pub type Navigator<D: Owned + Copy, R: Owned + Copy> {
   asked: Size = 0,
 }
   claim @layout.is_whole()
-  claim every mark: Mark {
+  claim every mark: Mark<D> {
     @layout.tally(mark) <= if mark.number() < @layout.opened { 1 } else { 0 }
   }
   claim if @held is some(held) { identical(held.plan.start, @layout) }
