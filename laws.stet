@@ -27,6 +27,55 @@ spec fn holders(app: App, ticket: Ticket) -> Int {
     + app.flows().sum(stack => tally(stack, :ticket(ticket)))
 }
 
+// A navigation that's accepted changes nothing while it waits, or if it's refused. If it's done,
+// then whatever calls came between, it has done all that its steps asked for, and nothing else.
+internal fn navigation_is_whole(
+  edit app: App,
+  steps: [Step<Text, Int>],
+  calls: [Call],
+) -> ProofOnly<Bool> {
+  claim result
+
+  spec before = app.layout
+  var report = app.navigate(steps) catch _ { return proof_only(identical(app.layout, before)) }
+  spec course = after_steps(before.course(), steps)
+  for call in calls {
+    invariant report.status is not :ignored
+    invariant match report.status {
+      :done => has_followed(app.layout, report, course, steps)
+      :waiting(_) => identical(app.layout, before)
+        and app.held is some(held)
+        and identical(held.plan.course(), course)
+        and identical(results_in(held.plan.settled), results_given(steps))
+      :refused | :ignored => identical(app.layout, before)
+    }
+
+    if report.status is not :waiting(_) { break }
+    next = report_of(edit app, call) else continue
+    if next.status is not :ignored { report = next }
+  }
+
+  proof_only(
+    if report.status is :done {
+      has_followed(app.layout, report, course, steps)
+    } else {
+      identical(app.layout, before)
+    }
+  )
+}
+
+spec fn has_followed(
+  layout: Layout<Text>,
+  report: Report<Text, Int>,
+  course: Course<Text>,
+  steps: [Step<Text, Int>],
+) -> Bool {
+  identical(layout.course(), Course { ..course, entered: [], left: [], new_guards: [] })
+    and identical(report.entered, course.entered)
+    and identical(report.left, course.left)
+    and identical(results_in(report.settled), results_given(steps))
+}
+
 // A ticket is issued at most once. From then on, it's either on one open screen or has been settled
 // once, and never both or neither.
 internal fn ticket_is_settled_once(

@@ -41,6 +41,9 @@ fn Layout.find(self, matches: fn(Screen<D>) -> Bool) -> Position? {
       and matches(@stacks[at.stack][at.height])
   }
 
+  claim result?.stack == @stacks.find_where(screens => screens.any(matches))
+  claim if result is some(at) { at.height == @stacks[at.stack].find_where(matches) }
+
   for stack, screens in @stacks {
     if screens.find_where(matches) is some(height) { return Position { stack, height } }
   }

@@ -8,7 +8,7 @@ pub module
 
 must only panic explicitly
 
-part accounting, guards, laws, layout, plan, tickets
+part accounting, guards, laws, layout, meaning, plan, tickets
 
 pub type Status<D: Owned + Copy> =
   // The whole navigation has happened.
@@ -133,6 +133,11 @@ pub fn Navigator.navigate(edit self, steps: [Step<D, R>]) -> Report<D, R> fails 
   claim if old @held is none and plan_for(old @layout, steps) returns plan {
     succeeds and @holds_or_did(plan, old self, result)
   }
+
+  // It's accepted exactly when every step is possible, and otherwise names the first problem.
+  spec asked_for = after_steps((old @layout).course(), steps)
+  claim if old @held is none and asked_for succeeds { succeeds }
+  claim if old @held is none and asked_for fails problem { fails problem }
 
   claim if succeeds { plan_for(old @layout, steps) returns _ }
   claim if succeeds {

@@ -61,11 +61,25 @@ fn plan_for<D: Owned + Copy, R: Owned + Copy>(layout: Layout<D>, steps: [Step<D,
 
   claim if succeeds { result.layout.is_whole() and identical(result.start, layout) }
 
+  // The plan holds just what the steps ask for, and it only fails where one of them is impossible.
+  claim if succeeds {
+    after_steps(layout.course(), steps) returns course and identical(result.course(), course)
+  }
+
+  claim if fails problem { after_steps(layout.course(), steps) fails problem }
+
   // The results that are delivered are exactly those that the steps give, each to its own ticket.
   claim if succeeds { identical(results_in(result.settled), results_given(steps)) }
 
   var plan = Plan<D, R> { start: proof_only(layout), layout }
-  for step in steps { plan.apply(step) }
+  for done, step in steps {
+    invariant after_steps(layout.course(), steps[..done]) returns course
+      and identical(plan.course(), course)
+
+    proof first_problem_stands(layout.course(), steps, done + 1)
+    plan.apply(step)
+  }
+
   plan
 }
 
@@ -76,6 +90,12 @@ fn Plan.apply(edit self, step: Step<D, R>) fails Problem {
   claim if succeeds {
     identical(results_in(@settled), results_in(old @settled) + results_given([step]))
   }
+
+  claim if succeeds {
+    after_step((old self).course(), step) returns course and identical(@course(), course)
+  }
+
+  claim if fails problem { after_step((old self).course(), step) fails problem }
 
   front = @layout.front()
   match step {
@@ -116,11 +136,21 @@ fn Plan.reset(edit self, roots: [D]) fails Problem {
   claim fails == roots.is_empty()
   claim @only_canceled(old self)
   claim if succeeds { @layout.is_whole() }
+  claim if fails {
+    fails :no_tabs
+  } else {
+    identical(@course(), Course {
+      ..(old self).course().first_stacks(0).with_roots(roots),
+      tab_count: roots.size,
+      selected_tab: 0,
+    })
+  }
 
   if roots.is_empty() { fail :no_tabs }
   @keep_stacks(0)
   for done, root in roots {
     invariant @layout.stacks.size == done and every stack in @layout.stacks { stack.size > 0 }
+    invariant identical(@course(), (old self).course().first_stacks(0).with_roots(roots[..done]))
 
     @open_stack(to(root))
   }
@@ -148,6 +178,7 @@ fn Plan.uncover(edit self, stack: Size, height: Size) {
   claim @layout.is_whole() and @layout.tab_count == old @layout.tab_count
   claim stack < @layout.stacks.size
     and identical(@layout.stacks[stack], (old @layout.stacks)[stack][..=height])
+  claim identical(@course(), (old self).course().uncovered(stack, height))
 
   if stack >= @layout.tab_count or stack == @layout.selected_tab {
     @keep_stacks(max(stack + 1, @layout.tab_count))
@@ -165,9 +196,11 @@ fn Plan.open_stack(edit self, opening: Opening<D>) {
 fn Plan.keep_stacks(edit self, count: Size) {
   claim @only_canceled(old self)
   claim @has_stacks((old @layout.stacks).first_items(count), old self)
+  claim identical(@course(), (old self).course().first_stacks(count))
 
   while @layout.stacks.size > count {
     decreases @layout.stacks.size
+    invariant identical(@course(), (old self).course().first_stacks(@layout.stacks.size))
 
     @shorten(@layout.stacks.size - 1, 0)
     @layout.stacks.pop()
@@ -182,9 +215,11 @@ fn Plan.shorten(edit self, stack: Size, size: Size) {
 
   claim @only_canceled(old self)
   claim @has_stacks(stacks.with_item_at(stack, stacks[stack][..size]), old self)
+  claim identical(@course(), (old self).course().cut(stack, size))
 
   for height in reverse size..@layout.stacks[stack].size {
     invariant @has_stacks(stacks.with_item_at(stack, stacks[stack][..height]), old self)
+    invariant identical(@course(), (old self).course().cut(stack, height))
 
     @close_top(stack, :canceled)
   }
