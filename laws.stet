@@ -42,10 +42,11 @@ internal fn navigation_is_whole(
   for call in calls {
     invariant report.status is not :ignored
     invariant match report.status {
-      :done => has_followed(app.layout, report, course, steps)
+      :done => has_followed(app, report, course, steps)
       :waiting(_) => identical(app.layout, before)
         and app.held is some(held)
         and identical(held.plan.course(), course)
+        and identical(held.plan.openings(), openings_in(steps))
         and identical(results_in(held.plan.settled), results_given(steps))
       :refused | :ignored => identical(app.layout, before)
     }
@@ -57,7 +58,7 @@ internal fn navigation_is_whole(
 
   proof_only(
     if report.status is :done {
-      has_followed(app.layout, report, course, steps)
+      has_followed(app, report, course, steps)
     } else {
       identical(app.layout, before)
     }
@@ -65,15 +66,24 @@ internal fn navigation_is_whole(
 }
 
 spec fn has_followed(
-  layout: Layout<Text>,
+  app: App,
   report: Report<Text, Int>,
   course: Course<Text>,
   steps: [Step<Text, Int>],
 ) -> Bool {
-  identical(layout.course(), Course { ..course, entered: [], left: [], new_guards: [] })
+  openings = openings_in(steps)
+  identical(app.layout.course(), Course { ..course, entered: [], left: [], new_guards: [] })
     and identical(report.entered, course.entered)
     and identical(report.left, course.left)
     and identical(results_in(report.settled), results_given(steps))
+    // Each new screen is as its step asked, and has its guard unless it has left again.
+    and report.entered.size == openings.size
+    and every at, screen in report.entered {
+      screen.destination == openings[at].destination
+        and (screen.ticket is not none) == openings[at].wants_result
+        and app.is_guarded(screen.id)
+          == (openings[at].is_guarded and tally(report.left, :screen(screen.id)) == 0)
+    }
 }
 
 // A ticket is issued at most once. From then on, it's either on one open screen or has been settled
@@ -204,4 +214,37 @@ proof fn same_screen(screens: [Screen<Text>], one: Screen<Text>, other: Screen<T
   require tally(screens, :screen(one.id)) == 1, tally(screens, :exactly(one)) > 0
   require screens.has(other), other.id == one.id
   claim other == one
+}
+
+// A screen that's opened with a guard stays open until it's answered yes for, or its guard is
+// turned off.
+internal fn guard_works_from_the_start(
+  edit app: App,
+  destination: Text,
+  wants_result: Bool,
+  is_flow: Bool,
+  calls: [Call],
+) -> ProofOnly<Bool> {
+  claim result
+
+  if app.question() is not none { return proof_only(true) }
+  opening = to(destination, wants_result, is_guarded: true)
+  step: Step<Text, Int> = if is_flow { :present(opening) } else { :push(opening) }
+  report = app.navigate([step]) catch _ { return proof_only(false) }
+  screen = copy app.current()
+  if screen.destination != destination
+      or (screen.ticket is not none) != wants_result
+      or report.ticket() != screen.ticket {
+    return proof_only(false)
+  }
+
+  for call in calls {
+    invariant app.is_guarded(screen.id) and not app.has_agreed(screen.id)
+
+    if call is :set_guard(id, false) and id == screen.id { break }
+    if call is :answer(_, :yes) and app.question()?.screen.id == screen.id { break }
+    _ = report_of(edit app, call)
+  }
+
+  proof_only(app.layout.tally(:screen(screen.id)) == 1)
 }

@@ -83,6 +83,9 @@ pub type Navigator<D: Owned + Copy, R: Owned + Copy> {
   claim every mark: Mark<D> {
     @layout.tally(mark) <= if mark.number() < @layout.opened { 1 } else { 0 }
   }
+  claim every id: ScreenId {
+    if @guarded.has(id) { @layout.tally(:screen(id)) > 0 }
+  }
   claim if @held is some(held) { identical(held.plan.start, @layout) }
   claim if @held is some(held) {
     held.plan.layout.is_whole() and held.question.id.number < @asked
@@ -195,6 +198,11 @@ spec fn Navigator.holds_or_did(
       and identical(report.entered, plan.entered)
       and identical(report.left, plan.left)
       and identical(report.settled, plan.settled)
+      and every id: ScreenId {
+        @is_guarded(id)
+          == ((before.is_guarded(id) or plan.new_guards.has(id))
+            and tally(plan.left, :screen(id)) == 0)
+      }
     :refused | :ignored => false
   }
 }

@@ -13,6 +13,9 @@ pub fn to<D: Owned + Copy>(
   wants_result: Bool = false,
   is_guarded: Bool = false,
 ) -> Opening<D> {
+  claim identical(result.destination, old destination)
+  claim result.wants_result == wants_result and result.is_guarded == is_guarded
+
   Opening { destination, wants_result, is_guarded }
 }
 
@@ -53,6 +56,10 @@ type Plan<D: Owned + Copy, R: Owned + Copy> {
   new_guards: List<ScreenId> = [],
 }
   claim accounts_for(@start, @layout, @entered, @left, @settled)
+  claim every screen in @entered { screen.id.number < @layout.opened }
+  claim every id in @new_guards {
+    id.number < @layout.opened and tally(@entered, :screen(id)) > 0
+  }
   claim every method { identical(@start, old @start) }
 
 fn plan_for<D: Owned + Copy, R: Owned + Copy>(layout: Layout<D>, steps: [Step<D, R>]) -> Plan<D, R>
@@ -67,6 +74,9 @@ fn plan_for<D: Owned + Copy, R: Owned + Copy>(layout: Layout<D>, steps: [Step<D,
   }
 
   claim if fails problem { after_steps(layout.course(), steps) fails problem }
+
+  // Each screen gets a ticket and a guard exactly if its own step asked for them.
+  claim if succeeds { identical(result.openings(), openings_in(steps)) }
 
   // The results that are delivered are exactly those that the steps give, each to its own ticket.
   claim if succeeds { identical(results_in(result.settled), results_given(steps)) }
@@ -96,6 +106,9 @@ fn Plan.apply(edit self, step: Step<D, R>) fails Problem {
   }
 
   claim if fails problem { after_step((old self).course(), step) fails problem }
+  claim if succeeds {
+    identical(@openings(), (old self).openings() + openings_of(step))
+  }
 
   front = @layout.front()
   match step {
@@ -146,11 +159,19 @@ fn Plan.reset(edit self, roots: [D]) fails Problem {
     })
   }
 
+  claim if succeeds {
+    identical(@openings(), (old self).openings() + roots.map(root => plain_opening(root)))
+  }
+
   if roots.is_empty() { fail :no_tabs }
   @keep_stacks(0)
   for done, root in roots {
     invariant @layout.stacks.size == done and every stack in @layout.stacks { stack.size > 0 }
     invariant identical(@course(), (old self).course().first_stacks(0).with_roots(roots[..done]))
+    invariant identical(
+      @openings(),
+      (old self).openings() + roots[..done].map(root => plain_opening(root)),
+    )
 
     @open_stack(to(root))
   }
@@ -228,6 +249,8 @@ fn Plan.shorten(edit self, stack: Size, size: Size) {
 // Every screen enters through here, and so does every ticket.
 fn Plan.open(edit self, stack: Size, opening: Opening<D>) {
   proved require stack < @layout.stacks.size
+
+  claim identical(@openings(), (old self).openings() + [opening])
 
   id = ScreenId { number: @layout.opened }
   ticket: Ticket? = if opening.wants_result { Ticket { number: id.number } } else { none }
