@@ -59,10 +59,11 @@ spec fn accounts_for<D: Owned + Copy, R: Owned + Copy>(
     and (every mark: Mark<D> {
       tally(entered, mark) <= if before.opened <= mark.number() < after.opened { 1 } else { 0 }
     })
-    // A ticket is settled exactly when its screen leaves.
+    // A ticket is settled exactly when its screen leaves, and in the same order.
     and (every ticket: Ticket {
       times_settled(settled, ticket) == tally(left, :ticket(ticket))
     })
+    and settled.map(settlement => settlement.ticket) == left.filter_map(screen => screen.ticket)
 }
 
 // Whether each screen that was open has either left, or is unchanged and at the same height in the

@@ -23,6 +23,11 @@ type Held<D: Owned + Copy, R: Owned + Copy> {
 
 // The question that a navigation is waiting on, if one is.
 pub fn Navigator.question(self) -> read Question<D>? {
+  claim identical(result, @held?.question)
+
+  // The screen in a question is the very one that's open.
+  claim if result is some(question) { @layout.tally(:exactly(question.screen)) == 1 }
+
   if @held is some(held) { held.question } else { none }
 }
 
@@ -33,6 +38,7 @@ pub fn Navigator.is_guarded(self, screen: ScreenId) -> Bool { @guarded.has(scree
 // A held navigation goes by the guards as they are at each answer, but a question that has been
 // asked still needs its answer.
 pub fn Navigator.set_guard(edit self, screen: ScreenId, is_guarded: Bool) fails Problem {
+  claim if (old @layout).tally(:screen(screen)) > 0 { succeeds } else { fails :not_open }
   claim identical(@layout, old @layout)
   claim identical(@held?.plan, (old @held)?.plan) and identical(@question(), (old self).question())
   claim if fails { identical(self, old self) } else { @is_guarded(screen) == is_guarded }
@@ -135,6 +141,13 @@ spec fn Navigator.heeds_guards(
     before.is_guarded(id)
       and not has_agreed(id)
       and tally(held.plan.left, :screen(id)) > 0
+      // And that's the first such screen to leave.
+      and identical(
+        held.plan.left.first_where(
+          screen => before.is_guarded(screen.id) and not has_agreed(screen.id)
+        ),
+        held.question.screen,
+      )
       and every other: ScreenId { held.agreed.has(other) == has_agreed(other) }
   } else {
     // Each guarded screen has either agreed to leave, or stays and keeps its guard.

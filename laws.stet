@@ -71,19 +71,11 @@ spec fn has_followed(
   course: Course<Text>,
   steps: [Step<Text, Int>],
 ) -> Bool {
-  openings = openings_in(steps)
   identical(app.layout.course(), Course { ..course, entered: [], left: [], new_guards: [] })
     and identical(report.entered, course.entered)
     and identical(report.left, course.left)
     and identical(results_in(report.settled), results_given(steps))
-    // Each new screen is as its step asked, and has its guard unless it has left again.
-    and report.entered.size == openings.size
-    and every at, screen in report.entered {
-      screen.destination == openings[at].destination
-        and (screen.ticket is not none) == openings[at].wants_result
-        and app.is_guarded(screen.id)
-          == (openings[at].is_guarded and tally(report.left, :screen(screen.id)) == 0)
-    }
+    and app.has_opened(openings_in(steps), report)
 }
 
 // A ticket is issued at most once. From then on, it's either on one open screen or has been settled

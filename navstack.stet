@@ -87,6 +87,7 @@ pub type Navigator<D: Owned + Copy, R: Owned + Copy> {
     if @guarded.has(id) { @layout.tally(:screen(id)) > 0 }
   }
   claim if @held is some(held) { identical(held.plan.start, @layout) }
+  claim if @held is some(held) { @layout.tally(:exactly(held.question.screen)) > 0 }
   claim if @held is some(held) {
     held.plan.layout.is_whole() and held.question.id.number < @asked
   }
@@ -164,6 +165,8 @@ fn Navigator.commit(edit self, take plan: Plan<D, R>) -> Report<D, R> {
         and tally(result.left, :screen(id)) == 0)
   }
 
+  claim @has_opened((old plan).openings(), result)
+
   Plan { layout, entered, left, settled, new_guards, .. } = take plan
   @layout = layout
   @guarded.extend(new_guards)
@@ -198,12 +201,25 @@ spec fn Navigator.holds_or_did(
       and identical(report.entered, plan.entered)
       and identical(report.left, plan.left)
       and identical(report.settled, plan.settled)
+      and @has_opened(plan.openings(), report)
       and every id: ScreenId {
         @is_guarded(id)
           == ((before.is_guarded(id) or plan.new_guards.has(id))
             and tally(plan.left, :screen(id)) == 0)
       }
     :refused | :ignored => false
+  }
+}
+
+// Whether each screen that entered is as it was asked for, with its guard unless it has left again.
+spec fn Navigator.has_opened(self, openings: [Opening<D>], report: Report<D, R>) -> Bool {
+  opaque
+
+  report.entered.size == openings.size and every at, screen in report.entered {
+    identical(screen.destination, openings[at].destination)
+      and (screen.ticket is not none) == openings[at].wants_result
+      and @is_guarded(screen.id)
+        == (openings[at].is_guarded and tally(report.left, :screen(screen.id)) == 0)
   }
 }
 
