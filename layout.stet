@@ -55,3 +55,10 @@ fn Layout.find(self, matches: fn(Screen<D>) -> Bool) -> Position? {
 spec fn Layout.is_whole(self) -> Bool {
   @selected_tab < @tab_count <= @stacks.size and every stack in @stacks { stack.size > 0 }
 }
+
+// Whether there's a stack for each root, with just that screen on it, which has no ticket.
+spec fn have_only_roots<D: Owned + Copy>(stacks: [List<Screen<D>>], roots: [D]) -> Bool {
+  stacks.size == roots.size and every tab, stack in stacks {
+    stack.size == 1 and identical(stack[0].destination, roots[tab]) and stack[0].ticket is none
+  }
+}

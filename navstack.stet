@@ -101,7 +101,14 @@ pub type Navigator<D: Owned + Copy, R: Owned + Copy> {
 
 // Starts with one tab for each of the roots, and the first tab selected.
 pub fn Navigator.new(roots: [D]) -> Navigator<D, R> fails Problem {
-  claim fails == roots.is_empty()
+  claim if roots.is_empty() { fails :no_tabs } else { succeeds }
+  claim if succeeds {
+    have_only_roots(result.tabs(), roots) and result.flows().is_empty()
+  }
+
+  claim if succeeds {
+    result.selected_tab() == 0 and result.guarded.is_empty() and result.held is none
+  }
 
   layout = Layout<D> {}
   var plan = Plan<D, R> { start: proof_only(layout), layout }
@@ -111,21 +118,40 @@ pub fn Navigator.new(roots: [D]) -> Navigator<D, R> fails Problem {
 
 // The screen that the user is on.
 pub fn Navigator.current(self) -> read Screen<D> {
+  claim identical(result, @stack().last())
+
   stack = @stack()
   stack[stack.size - 1]
 }
 
 // The stack that the current screen is on top of, from the bottom up.
-pub fn Navigator.stack(self) -> [Screen<D>] { @layout.stacks[@layout.front()] }
+pub fn Navigator.stack(self) -> [Screen<D>] {
+  claim identical(result, @flows().last() else @tabs()[@selected_tab()])
+
+  @layout.stacks[@layout.front()]
+}
 
 // Each tab's stack, from the bottom up.
-pub fn Navigator.tabs(self) -> [List<Screen<D>>] { @layout.stacks[..@layout.tab_count] }
+pub fn Navigator.tabs(self) -> [List<Screen<D>>] {
+  claim result.size == @layout.tab_count and identical(result + @flows(), @layout.stacks)
+  claim every stack in result { stack.size > 0 }
+
+  @layout.stacks[..@layout.tab_count]
+}
 
 // Each modal flow's stack. The first is just above the selected tab, and the user is on the last.
-pub fn Navigator.flows(self) -> [List<Screen<D>>] { @layout.stacks[@layout.tab_count..] }
+pub fn Navigator.flows(self) -> [List<Screen<D>>] {
+  claim every stack in result { stack.size > 0 }
+
+  @layout.stacks[@layout.tab_count..]
+}
 
 // The selected tab's position in `tabs()`.
-pub fn Navigator.selected_tab(self) -> Size { @layout.selected_tab }
+pub fn Navigator.selected_tab(self) -> Size {
+  claim result == @layout.selected_tab and result < @tabs().size
+
+  @layout.selected_tab
+}
 
 // Takes the steps in order, as one navigation. If any of them is impossible, none is taken. If
 // they would remove a guarded screen, they're held until `answer` is called.

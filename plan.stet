@@ -148,7 +148,10 @@ fn Plan.apply(edit self, step: Step<D, R>) fails Problem {
 fn Plan.reset(edit self, roots: [D]) fails Problem {
   claim fails == roots.is_empty()
   claim @only_canceled(old self)
-  claim if succeeds { @layout.is_whole() }
+  claim if succeeds {
+    @layout.is_whole() and have_only_roots(@layout.stacks, roots)
+  }
+
   claim if fails {
     fails :no_tabs
   } else {
@@ -166,7 +169,7 @@ fn Plan.reset(edit self, roots: [D]) fails Problem {
   if roots.is_empty() { fail :no_tabs }
   @keep_stacks(0)
   for done, root in roots {
-    invariant @layout.stacks.size == done and every stack in @layout.stacks { stack.size > 0 }
+    invariant have_only_roots(@layout.stacks, roots[..done])
     invariant identical(@course(), (old self).course().first_stacks(0).with_roots(roots[..done]))
     invariant identical(
       @openings(),
