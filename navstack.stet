@@ -8,7 +8,7 @@ pub module
 
 must only panic explicitly
 
-part accounting, guards, laws, layout, meaning, plan, tickets
+part accounting, guards, harms, laws, layout, meaning, plan, tickets
 
 pub type Status<D: Owned + Copy> =
   // The whole navigation has happened.
