@@ -38,6 +38,9 @@ pub fn Navigator.is_guarded(self, screen: ScreenId) -> Bool { @guarded.has(scree
 // A held navigation goes by the guards as they are at each answer, but a question that has been
 // asked still needs its answer.
 pub fn Navigator.set_guard(edit self, screen: ScreenId, is_guarded: Bool) fails Problem {
+  claim never panics
+  claim terminates
+
   claim if (old @layout).tally(:screen(screen)) > 0 { succeeds } else { fails :not_open }
   claim identical(@layout, old @layout)
   claim identical(@held?.plan, (old @held)?.plan) and identical(@question(), (old self).question())
@@ -65,6 +68,10 @@ pub fn Navigator.set_guard(edit self, screen: ScreenId, is_guarded: Bool) fails 
 // Answers the open question. A yes moves on to the next guard, or completes the navigation if there
 // are no more. A no drops the navigation. An answer to any other question is ignored.
 pub fn Navigator.answer(edit self, question: QuestionId, answer: Answer) -> Report<D, R> {
+  // It can only run out of numbers for questions, after 2^56 of them.
+  claim never panics except [Navigator.ask_or_commit]
+  claim terminates
+
   claim accounts_for(old @layout, @layout, result.entered, result.left, result.settled)
   claim if old @held is some(held) and held.question.id == question {
     @is_answered(question) and match answer {

@@ -158,6 +158,10 @@ pub fn Navigator.selected_tab(self) -> Size {
 //
 // This fails with `busy` while another navigation is held. To replace that one, answer no first.
 pub fn Navigator.navigate(edit self, steps: [Step<D, R>]) -> Report<D, R> fails Problem {
+  // These two count the screens and the questions, and panic if they ever reach 2^56.
+  claim never panics except [Plan.open, Navigator.ask_or_commit]
+  claim terminates
+
   claim if old @held is not none { fails :busy }
   claim if fails { identical(self, old self) }
   claim if old @held is none and plan_for(old @layout, steps) returns plan {
