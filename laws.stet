@@ -40,7 +40,6 @@ internal fn navigation_is_whole(
   var report = app.navigate(steps) catch _ { return proof_only(identical(app.layout, before)) }
   spec course = after_steps(before.course(), steps)
   for call in calls {
-    invariant report.status is not :ignored
     invariant match report.status {
       :done => has_followed(app, report, course, steps)
       :waiting(_) => identical(app.layout, before)
@@ -172,8 +171,9 @@ internal fn screen_stays_until_it_leaves(edit app: App, calls: [Call], place: Pl
     spec stack = if place.is_in_flow { before.tab_count + place.stack } else { place.stack }
     prove before.has_at(stack, place.height, screen)
     proof is_counted(before, stack, place.height, :screen(screen.id))
-    prove screen.id.number < before.opened
     report = report_of(edit app, call) else continue
+
+    // Its id can't enter again, so that id is now either open or in `left`, and only once.
     prove tally(report.entered, :screen(screen.id)) == 0
     prove tally(report.left, :screen(screen.id)) + app.layout.tally(:screen(screen.id)) == 1
     if report.left.first_where(gone => gone.id == screen.id) is some(gone) {
@@ -194,6 +194,7 @@ internal fn screen_stays_until_it_leaves(edit app: App, calls: [Call], place: Pl
   screen_at(app, place) == screen
 }
 
+// A screen at any place counts toward the layout's tally.
 proof fn is_counted(layout: Layout<Text>, stack: Int, height: Int, mark: Mark<Text>) {
   claim if 0 <= stack < layout.stacks.size
       and 0 <= height < layout.stacks[stack].size
@@ -202,6 +203,7 @@ proof fn is_counted(layout: Layout<Text>, stack: Int, height: Int, mark: Mark<Te
   }
 }
 
+// If an id is in a list just once, any two screens there that have it are the same.
 proof fn same_screen(screens: [Screen<Text>], one: Screen<Text>, other: Screen<Text>) {
   require tally(screens, :screen(one.id)) == 1, tally(screens, :exactly(one)) > 0
   require screens.has(other), other.id == one.id

@@ -242,7 +242,6 @@ fn Plan.shorten(edit self, stack: Size, size: Size) {
   claim identical(@course(), (old self).course().cut(stack, size))
 
   for height in reverse size..@layout.stacks[stack].size {
-    invariant @has_stacks(stacks.with_item_at(stack, stacks[stack][..height]), old self)
     invariant identical(@course(), (old self).course().cut(stack, height))
 
     @close_top(stack, :canceled)
