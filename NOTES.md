@@ -9,7 +9,7 @@
 2. Every ticket is settled exactly once, by the call that removes its screen, with its own result or a cancellation.
 3. A guarded screen is never removed until its guard has said yes to that very navigation.
 4. A late or repeated answer changes nothing.
-5. What a call reports as entered and left is what really happened.
+5. What a call reports as entered and left is what really happened. Every other screen keeps its destination, ticket and place.
 6. There is always a screen to show: no tab or flow is ever empty.
 
 ## Other rules

@@ -69,13 +69,21 @@ A screen that's removed in any way but by `:finish` with its own ticket has that
 Ids and tickets only mean something to the navigator that gave them out, and a copy of a navigator is a separate one, which settles its own copy of each ticket. A navigation copies the open screens, which took about 2 µs with 50 open and 0.2 ms with 5,000. If a destination is large, keep it in a `Frozen`.
 
 ## What's proved
-- A navigation that fails, waits or is refused leaves every stack and ticket as it was. One that's done has applied all that was worked out from its steps.
-- A ticket is issued once, and from then on is either on one open screen or has been settled once, by the call that removed that screen. The results delivered are exactly those that the `:finish` steps gave, each to the ticket that it named.
-- While its guard is on, a screen is removed only if it said yes during that same navigation. A navigation waits only for a guarded screen that it would remove.
-- A late or repeated answer changes nothing.
-- The screens whose ids a report lists as entered and left are the whole difference between before and after, and no id is used twice.
-- No tab or flow is ever empty.
+- **Whole or not at all.** A navigation that fails, waits or is refused leaves every stack and ticket as it was. One that's done has opened and closed just what its steps asked for, in order, whatever calls came while it waited.
+- **Possible steps are accepted.** Unless another is waiting, a navigation fails only if a step is impossible, and then with the first such step's problem. `set_guard` fails only for a screen that isn't open.
+- **Tickets.** A screen gets a ticket exactly if it was opened with `wants_result`. A ticket is issued once, and from then on is either on one open screen or has been settled once, by the call that removed that screen. The results delivered are exactly those that the `:finish` steps gave, each to the ticket that it named.
+- **Guards.** A screen starts with a guard exactly if it was opened with `is_guarded`, and only `set_guard` changes that while it's open. While its guard is on, a screen is removed only if it said yes during that same navigation. Each question is about the first guarded screen that would leave and has yet to agree.
+- **Answers.** A late or repeated answer changes nothing.
+- **Reports.** The screens in `entered` and `left` are the whole difference between before and after, and no id is used twice. A screen keeps its destination, its ticket and its place until it's in `left`, and the one there is the very one that was open. `ticket()` gives the last ticket that the call issued, and `outcome()` gives what `settled` holds for a ticket.
+- **There's always a screen.** No tab or flow is ever empty, and `current()` is the top of the last flow, or else of the selected tab.
+- **No surprises from one step.** Opening a screen and going back in one navigation loses nothing and asks nobody. A hidden tab is changed only by `:reset`, or by a step that names one of its screens or tickets. `:back_to` ends on the screen that it names.
+- **No crashes.** `navigate`, `answer` and `set_guard` always end. They can panic only in the two functions that number screens and questions, which do so after 2^56 of either.
 
-laws.stet states the rules for tickets, guards and answers over any sequence of calls. The proofs are checked for the types that are used here, such as Text destinations with Int results, and not for all types at once.
+laws.stet states the rules that span a sequence of calls, and harms.stet those under "No surprises".
 
-Some things are only tested, by examples and against a slow model: which screens each step opens and closes, when a step or `set_guard` fails, that `to`'s options take effect, the order of lists and questions, and the methods that read the state or a report.
+### Where the proofs stop
+- What a step "asks for", and when it's impossible, is defined in meaning.stet. The code is proved to match that file. That the file matches the table above is only tested, by examples and against a slow model that was written separately.
+- The proofs are checked for the types that are used here, such as Text destinations with Int results, and not for all types at once.
+- They're about one navigator. They don't cover an id or a ticket from another, or running out of memory.
+
+The messages of a Problem, the defaults of `to`'s options, and the demo are only tested. No rule relies on a check at run time.
