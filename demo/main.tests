@@ -39,3 +39,8 @@ test "closing the checkout asks first" {
     "Catalog",
   ]
 }
+
+test "asking for the checkout twice doesn't let an order be paid twice" {
+  lines = session(["checkout", "checkout", "pay", "back", "pay"])
+  expect lines.count(line => line.starts_with("your order")) == 1
+}
