@@ -44,3 +44,36 @@ test "asking for the checkout twice doesn't let an order be paid twice" {
   lines = session(["checkout", "checkout", "pay", "back", "pay"])
   expect lines.count(line => line.starts_with("your order")) == 1
 }
+
+table Command | line: Str {
+  view        | "view kettle"
+  catalog     | "tab 0"
+  account     | "tab 1"
+  checkout    | "checkout"
+  address     | "address"
+  pick        | "pick Oslo"
+  pay         | "pay"
+  back        | "back"
+  close       | "close"
+  yes         | "yes"
+  no          | "no"
+}
+
+test "an order is placed just by paying at the checkout, and leaves nothing more to pay" (
+  commands: List<Command>,
+) {
+  // Each command's answer ends with a prompt, which says where the next command is typed.
+  var prompt: Text = "Catalog", shown = 0
+  for done, command in commands {
+    lines = session(commands[..=done].map(typed => typed.line))
+    is_paying = command is :pay and prompt == "Checkout"
+    expect lines[shown..].count(line => line.starts_with("your order"))
+      == if is_paying { 1 } else { 0 }
+
+    prompt = lines[lines.size - 1]
+    shown = lines.size
+    if is_paying {
+      expect prompt == "Catalog > Receipt" or prompt == "Account > Receipt"
+    }
+  }
+}
