@@ -33,7 +33,10 @@ fn Shop.steps_for(self, words: [Str]) -> List<Step<Page, Reply>>? {
   match words {
     ["view", name] => [:push(to(:product(name)))]
     ["tab", number] => [:select_tab(try number.to_int())]
-    ["checkout"] => [:present(to(:checkout, wants_result: true, is_guarded: true))]
+    // The checkout is the only flow, and a second one could be paid as well as the first.
+    ["checkout"] if @navigator.flows().is_empty() => [
+      :present(to(:checkout, wants_result: true, is_guarded: true)),
+    ]
     ["address"] => [:push(to(:address_picker, wants_result: true))]
     ["pick", town] => [:finish(try @ticket_on(:address_picker), :address(town))]
     ["pay"] => [:finish(try @ticket_on(:checkout), :paid), :back_to_root, :push(to(:receipt))]
