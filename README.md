@@ -61,7 +61,7 @@ A Report has the lists `entered`, `left` and `settled`, which are empty unless i
 A screen that's removed in any way but by `:finish` with its own ticket has that ticket canceled.
 
 ## Guards
-- A guard is asked when its screen would be removed, even by `:finish`, and not when it's covered or its tab is hidden. To finish without a question, turn the guard off first.
+- A guard is asked when its screen would be removed, even by `:finish`, and not when it's covered or its tab is hidden. To finish without asking the user, answer yes yourself when the question is about that screen. Don't turn its guard off for that, since it would stay off if the navigation failed or another guard said no.
 - Guards are asked one at a time, from the top down. A single no drops the navigation, along with any result that it carried.
 - While one navigation waits, another fails with `:busy`. To replace the one that's waiting, answer no first.
 

@@ -53,9 +53,15 @@ fn Shop.command(edit self, words: [Str]) {
       @handle(@navigator.answer(question.id, answer))
     }
   } else if @steps_for(words) is some(steps) {
-    // Paying doesn't abandon the order, so there's nothing to ask.
-    if words is ["pay"] { @navigator.set_guard(@navigator.current().id, false) }
-    @handle(@navigator.navigate(steps))
+    report = @navigator.navigate(steps)
+    @handle(report)
+
+    // Paying doesn't abandon the order, so the shop answers for the checkout.
+    if words is ["pay"]
+        and report.status is :waiting(question)
+        and question.screen.destination is :checkout {
+      @handle(@navigator.answer(question.id, :yes))
+    }
   } else {
     Console.print(help)
   }

@@ -97,6 +97,24 @@ test "a result waits for the guard, and is dropped if it says no" {
   expect app.answer(question.id, :yes).outcome(ticket) == :returned(2)
 }
 
+test "a screen that agrees to finish keeps its guard if another says no" {
+  var app = with_two_guards()
+  ticket = app.flows()[0][0].ticket else panic("the photo has a ticket")
+  photo = asked(app.navigate([:finish(ticket, 1), :back]), "photo")
+  letter = asked(app.answer(photo.id, :yes), "letter")
+  expect app.answer(letter.id, :no).status == :refused
+  _ = asked(app.navigate([:dismiss]), "photo")
+}
+
+test "a guard that was turned off stays off if the navigation is refused" {
+  var app = with_two_guards()
+  photo = copy app.flows()[0][0]
+  ticket = photo.ticket else panic("the photo has a ticket")
+  app.set_guard(photo.id, false)
+  _ = app.answer(asked(app.navigate([:finish(ticket, 1), :back]), "letter").id, :no)
+  expect app.navigate([:dismiss]).outcome(ticket) == :canceled
+}
+
 test "a held navigation issues its ticket when it happens" {
   var app = with_two_guards()
   photo = asked(app.navigate([:dismiss, :push(to("picker", wants_result: true))]), "photo")
