@@ -77,7 +77,7 @@ Ids and tickets only mean something to the navigator that gave them out, and a c
 - **Reports.** The screens in `entered` and `left` are the whole difference between before and after, and no id is used twice. A screen keeps its destination, its ticket and its place until it's in `left`, and the one there is the very one that was open. `ticket()` gives the last ticket that the call issued, and `outcome()` gives what `settled` holds for a ticket.
 - **There's always a screen.** No tab or flow is ever empty, and `current()` is the top of the last flow, or else of the selected tab.
 - **No surprises from one step.** Opening a screen and going back in one navigation loses nothing and asks nobody. A hidden tab is changed only by `:reset`, or by a step that names one of its screens or tickets. `:back_to` ends on the screen that it names.
-- **No crashes.** `navigate`, `answer` and `set_guard` always end. They can panic only in the two functions that number screens and questions, which do so after 2^56 of either.
+- **No crashes.** `navigate`, `answer` and `set_guard` always end. No call of a navigator or a report can panic, except in the one line that counts screens and questions, which does so after 2^56 of either.
 
 laws.stet states the rules that span a sequence of calls, and harms.stet those under "No surprises".
 

@@ -23,6 +23,7 @@ type Held<D: Owned + Copy, R: Owned + Copy> {
 
 // The question that a navigation is waiting on, if one is.
 pub fn Navigator.question(self) -> read Question<D>? {
+  claim never panics
   claim identical(result, @held?.question)
 
   // The screen in a question is the very one that's open.
@@ -31,7 +32,11 @@ pub fn Navigator.question(self) -> read Question<D>? {
   if @held is some(held) { held.question } else { none }
 }
 
-pub fn Navigator.is_guarded(self, screen: ScreenId) -> Bool { @guarded.has(screen) }
+pub fn Navigator.is_guarded(self, screen: ScreenId) -> Bool {
+  claim never panics
+
+  @guarded.has(screen)
+}
 
 // Turns an open screen's guard on or off, as when a form gains or loses unsaved changes.
 //
@@ -68,8 +73,8 @@ pub fn Navigator.set_guard(edit self, screen: ScreenId, is_guarded: Bool) fails 
 // Answers the open question. A yes moves on to the next guard, or completes the navigation if there
 // are no more. A no drops the navigation. An answer to any other question is ignored.
 pub fn Navigator.answer(edit self, question: QuestionId, answer: Answer) -> Report<D, R> {
-  // It can only run out of numbers for questions, after 2^56 of them.
-  claim never panics except [Navigator.ask_or_commit]
+  // It can only run out of numbers for questions.
+  claim never panics except [next_number]
   claim terminates
 
   claim accounts_for(old @layout, @layout, result.entered, result.left, result.settled)
@@ -113,14 +118,14 @@ fn Navigator.ask_or_commit(
   claim accounts_for(old @layout, @layout, result.entered, result.left, result.settled)
   claim @holds_or_did(old plan, old self, result)
   claim if @held is some(held) { held.question.id.number == old @asked }
-  claim @asked >= old @asked
+  claim old @asked <= @asked <= old @asked + 1
   claim @heeds_guards(old self, result, id => (old agreed).has(id))
 
   screen = plan.left.first_where(screen => @is_guarded(screen.id) and not agreed.has(screen.id))
     else return @commit(plan)
 
   question = Question { id: QuestionId { number: @asked }, screen }
-  @asked += 1
+  @asked = next_number(@asked)
   @held = Held { plan, agreed, question }
   Report { status: :waiting(question) }
 }

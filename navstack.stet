@@ -34,6 +34,7 @@ pub data Report<D: Owned + Copy, R: Owned + Copy> {
 
 // The ticket that this call issued, or the last one if there were several.
 pub fn Report.ticket(self) -> Ticket? {
+  claim never panics
   claim (result is none) == every screen in @entered { screen.ticket is none }
   claim every at, screen in @entered {
     if screen.ticket is not none and every later in @entered[at + 1..] { later.ticket is none } {
@@ -46,6 +47,7 @@ pub fn Report.ticket(self) -> Ticket? {
 
 // How this call settled a ticket, or none if it didn't.
 pub fn Report.outcome(self, ticket: Ticket) -> Outcome<R>? {
+  claim never panics
   claim (result is none) == (times_settled(@settled, ticket) == 0)
   claim if result is some(outcome) {
     any settlement in @settled { identical(settlement, Settlement { ticket, outcome }) }
@@ -101,6 +103,7 @@ pub type Navigator<D: Owned + Copy, R: Owned + Copy> {
 
 // Starts with one tab for each of the roots, and the first tab selected.
 pub fn Navigator.new(roots: [D]) -> Navigator<D, R> fails Problem {
+  claim never panics except [next_number]
   claim if roots.is_empty() { fails :no_tabs } else { succeeds }
   claim if succeeds {
     have_only_roots(result.tabs(), roots) and result.flows().is_empty()
@@ -118,6 +121,7 @@ pub fn Navigator.new(roots: [D]) -> Navigator<D, R> fails Problem {
 
 // The screen that the user is on.
 pub fn Navigator.current(self) -> read Screen<D> {
+  claim never panics
   claim identical(result, @stack().last())
 
   stack = @stack()
@@ -126,6 +130,7 @@ pub fn Navigator.current(self) -> read Screen<D> {
 
 // The stack that the current screen is on top of, from the bottom up.
 pub fn Navigator.stack(self) -> [Screen<D>] {
+  claim never panics
   claim identical(result, @flows().last() else @tabs()[@selected_tab()])
 
   @layout.stacks[@layout.front()]
@@ -133,6 +138,7 @@ pub fn Navigator.stack(self) -> [Screen<D>] {
 
 // Each tab's stack, from the bottom up.
 pub fn Navigator.tabs(self) -> [List<Screen<D>>] {
+  claim never panics
   claim result.size == @layout.tab_count and identical(result + @flows(), @layout.stacks)
   claim every stack in result { stack.size > 0 }
 
@@ -141,6 +147,7 @@ pub fn Navigator.tabs(self) -> [List<Screen<D>>] {
 
 // Each modal flow's stack. The first is just above the selected tab, and the user is on the last.
 pub fn Navigator.flows(self) -> [List<Screen<D>>] {
+  claim never panics
   claim every stack in result { stack.size > 0 }
 
   @layout.stacks[@layout.tab_count..]
@@ -148,6 +155,7 @@ pub fn Navigator.flows(self) -> [List<Screen<D>>] {
 
 // The selected tab's position in `tabs()`.
 pub fn Navigator.selected_tab(self) -> Size {
+  claim never panics
   claim result == @layout.selected_tab and result < @tabs().size
 
   @layout.selected_tab
@@ -158,8 +166,8 @@ pub fn Navigator.selected_tab(self) -> Size {
 //
 // This fails with `busy` while another navigation is held. To replace that one, answer no first.
 pub fn Navigator.navigate(edit self, steps: [Step<D, R>]) -> Report<D, R> fails Problem {
-  // These two count the screens and the questions, and panic if they ever reach 2^56.
-  claim never panics except [Plan.open, Navigator.ask_or_commit]
+  // It can only run out of numbers for screens or questions.
+  claim never panics except [next_number]
   claim terminates
 
   claim if old @held is not none { fails :busy }
@@ -210,6 +218,14 @@ fn Navigator.commit(edit self, take plan: Plan<D, R>) -> Report<D, R> {
   }
 
   Report { status: :done, entered, left, settled }
+}
+
+// Counts one more screen or question, and panics after 2^56 of them. The claims excuse any panic
+// that's written here, so it does nothing else.
+fn next_number(number: Size) -> Size {
+  claim result == number + 1
+
+  Size.of(number + 1) else panic("a navigator needs fewer than 2^56 screens and questions")
 }
 
 // The claims are written in terms of these definitions, which are never compiled.

@@ -257,7 +257,7 @@ fn Plan.open(edit self, stack: Size, opening: Opening<D>) {
   id = ScreenId { number: @layout.opened }
   ticket: Ticket? = if opening.wants_result { Ticket { number: id.number } } else { none }
   screen = Screen { id, destination: opening.destination, ticket }
-  @layout.opened += 1
+  @layout.opened = next_number(@layout.opened)
   if opening.is_guarded { @new_guards.push(id) }
   @entered.push(screen)
   @layout.stacks[stack].push(screen)
