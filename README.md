@@ -66,7 +66,9 @@ A screen that's removed in any way but by `:finish` with its own ticket has that
 - While one navigation waits, another fails with `:busy`. To replace the one that's waiting, answer no first.
 
 ## Limits
-Ids and tickets only mean something to the navigator that gave them out, and a copy of a navigator is a separate one, which settles its own copy of each ticket. A navigation copies the open screens, which took about 2 µs with 50 open and 0.2 ms with 5,000. If a destination is large, keep it in a `Frozen`.
+Give an id or a ticket only to the navigator that it came from. Every navigator counts from zero, so another would take it for one of its own, and a late yes could close the wrong screen. To start again, as on signing out, use `:reset` and not a new navigator. A copy is a separate navigator too: it settles its own copy of each ticket, and one that's put back, as for undo, gives out the same ids again.
+
+A navigation copies the open screens, which took about 2 µs with 50 open and 0.2 ms with 5,000. If a destination is large, keep it in a `Frozen`. An answer, `set_guard`, `:back_to` and `:finish` each search the screens, so answering 5,000 guards in one navigation took 0.1 s in all, and 40,000 took 13 s.
 
 ## What's proved
 - **Whole or not at all.** A navigation that fails, waits or is refused leaves every stack and ticket as it was. One that's done has opened and closed just what its steps asked for, in order, whatever calls came while it waited.
