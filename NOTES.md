@@ -1,10 +1,7 @@
 # Notes
 
 ## Open questions
-- **Does covering a screen count as leaving it?** SPEC.md doesn't say. Here only removal does, so opening a screen above a guarded one, or switching tabs, asks nothing. The screen stays on its stack, and nothing of it is lost.
-- **Is a new request refused while one is waiting?** SPEC.md leaves that to the builder. It's refused, with `busy`, so that a timer or a link can't take a dialog away from under the user. A caller who wants to replace it answers no first.
-- **Should a navigator reject another's ids and tickets?** Here it can't tell them from its own, so if an app swaps in a new navigator or an old copy, a late yes can close a guarded screen that it wasn't about. README.md warns of that. To reject them, `new` would need a name from the caller or a random number, and a navigator would have to be impossible to copy.
-- **Does a yes cover work that began after its question was asked?** Here it does: if a guard is turned off and on again while its own question is open, a yes to that question still removes the screen. That suits a person at a dialog, but not a yes that was sent earlier and arrives late. The alternative is to ask again.
+- **Should a save be refused if its counts are nearly used up?** A navigator panics after 2^56 screens or questions, and only an edited save can start near that. Here it's accepted, unless its waiting navigation wouldn't fit, so a later call can reach that panic. Any lower limit would break rule 7 for a navigator that counted past it.
 
 ## Rules that must always hold
 1. A navigation happens wholly or not at all. While a guard is deciding, after one says no, and when a step is impossible, every stack and ticket is as it was.
@@ -13,8 +10,15 @@
 4. A late or repeated answer changes nothing.
 5. What a call reports as entered and left is what really happened. Every other screen keeps its destination, ticket and place.
 6. There is always a screen to show: no tab or flow is ever empty.
+7. Saving and restoring between any two calls changes no later answer, provided the app's own values read back as written.
+8. No text crashes restoring, and any navigator that it gives keeps all of these rules.
+9. A save holds no destination of a screen that has left, no result that was delivered, and nothing that a refused navigation carried.
 
 ## Other rules
+- Only removal asks a guard. Covering a screen, or hiding its tab, asks nothing.
+- A new request is refused, with `busy`, while one waits.
+- Ids and tickets belong to the navigator that gave them, and to one restored from it. Others aren't detected.
+- A yes to the open question counts even if its guard went off and on meanwhile. An app that wants otherwise answers no itself.
 - A tab's root has no guard and no ticket at first. `set_guard` can guard it. A root that `replace` gave a ticket can't be finished, so that ticket can only be canceled.
 - `replace` on a flow's first screen cancels the ticket that would have finished the flow. The new screen doesn't inherit it.
 - `finish` on a screen in a hidden tab closes screens in that tab alone, and leaves the selected tab and the flows as they are.
@@ -25,3 +29,8 @@
 - A held navigation goes by the guards as they are at each answer. A question that has been asked needs its answer even if that guard is turned off.
 - A yes stands for the rest of its navigation, unless that guard is turned off and on again. Then the screen is asked again.
 - An empty list of steps is a navigation that's done at once, and changes nothing.
+- Restoring enters, leaves and settles nothing, and saving again gives the same text.
+- A text that can't be restored is refused whole: it isn't a save of these types, or its version is unknown, or its state breaks the rules. The version is judged first, whatever the rest holds.
+- A save with a field that this version or the app's types don't have isn't a save of these types.
+- A save also breaks the rules if its open question isn't the last one asked, or if it has a yes from a screen that's unguarded, is being asked, or wouldn't be removed.
+- The demo saves before it prints what a command did, so a kill can lose an order's message but never repeat it. It stops with a failure if it can't resume or can't save.
