@@ -7,7 +7,15 @@ part of navstack
 // they're about the same screen. Use it only with the navigator that it came from.
 pub type QuestionId { number: Size }
 
-pub QuestionId is Equal
+pub QuestionId is Equal, Json
+
+// It's written as a plain number.
+pub QuestionId is StandIn {
+  is_lossless = true
+
+  fn stand_in(self) -> Size { @number }
+  fn from_stand_in(take number: Size) -> QuestionId? { QuestionId { number } }
+}
 
 // Asks whether a screen may be removed.
 pub data Question<D: Owned + Copy> { id: QuestionId, screen: Screen<D> }

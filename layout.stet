@@ -6,7 +6,15 @@ part of navstack
 // ties an id to its navigator, so use it only with the one that it came from.
 pub type ScreenId { number: Size }
 
-pub ScreenId is Equal
+pub ScreenId is Equal, Json
+
+// It's written as a plain number.
+pub ScreenId is StandIn {
+  is_lossless = true
+
+  fn stand_in(self) -> Size { @number }
+  fn from_stand_in(take number: Size) -> ScreenId? { ScreenId { number } }
+}
 
 // A destination that has been opened. The same destination can be open several times.
 pub data Screen<D: Owned + Copy> {

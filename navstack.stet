@@ -8,6 +8,8 @@ pub module
 
 must only panic explicitly
 
+import json { Json }
+
 part accounting, guards, harms, laws, layout, meaning, plan, tickets
 
 pub type Status<D: Owned + Copy> =

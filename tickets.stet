@@ -6,7 +6,15 @@ part of navstack
 // the navigator that it came from.
 pub type Ticket { number: Size }
 
-pub Ticket is Equal
+pub Ticket is Equal, Json
+
+// It's written as a plain number.
+pub Ticket is StandIn {
+  is_lossless = true
+
+  fn stand_in(self) -> Size { @number }
+  fn from_stand_in(take number: Size) -> Ticket? { Ticket { number } }
+}
 
 pub type Outcome<R: Owned + Copy> = returned(R) | canceled
 

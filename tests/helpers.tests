@@ -1,3 +1,4 @@
+import json { Json }
 import navstack { Navigator, Screen, Step, Ticket }
 
 pub type App = Navigator<Text, Int>
@@ -25,3 +26,6 @@ pub fn picture(app: App) -> Text {
 pub fn ticket_from(edit app: App, step: Step<Text, Int>) -> Ticket {
   app.navigate([step]).ticket() else panic("the step issued no ticket")
 }
+
+// An id or a ticket, after an app has kept it with its own data.
+pub fn reread<T: Json + Owned>(value: T) -> T { json.decode<T>(json.encode(value)) }
