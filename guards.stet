@@ -24,6 +24,8 @@ pub type Answer = yes | no
 
 type Held<D: Owned + Copy, R: Owned + Copy> {
   plan: Plan<D, R>,
+  // What the plan was worked out from. A save holds these in its place.
+  steps: List<Step<D, R>>,
   // The screens that have said yes to this plan.
   agreed: Set<ScreenId>,
   question: Question<D>,
@@ -111,7 +113,7 @@ pub fn Navigator.answer(edit self, question: QuestionId, answer: Answer) -> Repo
     :yes => {
       screen = held.question.screen.id
       if @is_guarded(screen) { held.agreed.add(screen) }
-      @ask_or_commit(held.plan, held.agreed)
+      @ask_or_commit(held.plan, held.steps, held.agreed)
     }
   }
 }
@@ -119,6 +121,7 @@ pub fn Navigator.answer(edit self, question: QuestionId, answer: Answer) -> Repo
 fn Navigator.ask_or_commit(
   edit self,
   take plan: Plan<D, R>,
+  take steps: List<Step<D, R>>,
   take agreed: Set<ScreenId>,
 ) -> Report<D, R> {
   proved require plan.layout.is_whole() and identical(plan.start, @layout) and @held is none
@@ -134,7 +137,7 @@ fn Navigator.ask_or_commit(
 
   question = Question { id: QuestionId { number: @asked }, screen }
   @asked = next_number(@asked)
-  @held = Held { plan, agreed, question }
+  @held = Held { plan, steps, agreed, question }
   Report { status: :waiting(question) }
 }
 

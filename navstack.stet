@@ -10,7 +10,7 @@ must only panic explicitly
 
 import json { Json }
 
-part accounting, guards, harms, laws, layout, meaning, plan, tickets
+part accounting, guards, harms, laws, layout, meaning, plan, saving, tickets
 
 pub type Status<D: Owned + Copy> =
   // The whole navigation has happened.
@@ -192,7 +192,7 @@ pub fn Navigator.navigate(edit self, steps: [Step<D, R>]) -> Report<D, R> fails 
   claim if succeeds { @heeds_guards(old self, result, _ => false) }
 
   if @held is not none { fail :busy }
-  @ask_or_commit(plan_for(@layout, steps), Set())
+  @ask_or_commit(plan_for(@layout, steps), steps, Set())
 }
 
 // Carries out a plan. Nothing else changes the layout.

@@ -1,5 +1,5 @@
-import navstack { Question, Report, to }
-import ./helpers { App, names, picture, ticket_from, two_tabs }
+import navstack { Report, to }
+import ./helpers { App, asked, names, picture, ticket_from, two_tabs }
 
 const both_forms = "[home letter] account (photo crop)"
 
@@ -13,14 +13,6 @@ fn with_two_guards() -> App {
   ])
 
   app
-}
-
-// Checks that a call did nothing but ask about this destination.
-fn asked(report: Report<Text, Int>, destination: Str) -> Question<Text> {
-  :waiting(question) = report.status else panic("nothing was asked")
-  expect report == Report<Text, Int> { status: :waiting(question) }
-  expect question.screen.destination == destination
-  question
 }
 
 test "a navigation happens when its last guard says yes" {

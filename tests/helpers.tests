@@ -1,5 +1,5 @@
 import json { Json }
-import navstack { Navigator, Screen, Step, Ticket }
+import navstack { Navigator, Question, Report, Screen, Step, Ticket }
 
 pub type App = Navigator<Text, Int>
 
@@ -25,6 +25,14 @@ pub fn picture(app: App) -> Text {
 // Takes a step that opens a screen for its result, and returns the ticket.
 pub fn ticket_from(edit app: App, step: Step<Text, Int>) -> Ticket {
   app.navigate([step]).ticket() else panic("the step issued no ticket")
+}
+
+// Checks that a call did nothing but ask about this destination.
+pub fn asked(report: Report<Text, Int>, destination: Str) -> Question<Text> {
+  :waiting(question) = report.status else panic("nothing was asked")
+  expect report == Report<Text, Int> { status: :waiting(question) }
+  expect question.screen.destination == destination
+  question
 }
 
 // An id or a ticket, after an app has kept it with its own data.
