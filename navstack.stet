@@ -10,7 +10,7 @@ must only panic explicitly
 
 import json { Json }
 
-part accounting, guards, harms, laws, layout, meaning, plan, saving, tickets
+part accounting, guards, harms, laws, layout, meaning, plan, restoring, saving, tickets
 
 pub type Status<D: Owned + Copy> =
   // The whole navigation has happened.

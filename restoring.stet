@@ -1,0 +1,136 @@
+// Reads a navigator back from a save. The text may have been damaged or edited, so each rule that
+// a navigator relies on is checked here.
+
+part of navstack
+
+// Why a text can't be restored.
+pub type RestoreProblem =
+  // It isn't a save of these types for destinations and results. This holds the reason.
+  | not_a_save(Text)
+  // It's a save in another version of the format.
+  | unknown_version(Int)
+  // It's a save of a state that no navigator may be in. This holds the reason.
+  | breaks_rules(Text)
+
+RestoreProblem is Shown {
+  fn text(self) -> Text {
+    match self {
+      :not_a_save(reason) => "this isn't a save of this app's screens: {reason}"
+      :unknown_version(version) =>
+        "the save has version {version}, and only version {save_version} can be read"
+      :breaks_rules(reason) => "the save is damaged: {reason}"
+    }
+  }
+}
+
+// All that a save of any version is sure to have.
+data Header is Json { navstack_version: Int }
+
+// Returns the navigator that `save` wrote, with the same ids and tickets. It enters, leaves and
+// settles nothing, and a navigation that was waiting still waits on the same question.
+pub fn Navigator.restore<D: Json + Owned + Copy, R: Json + Owned + Copy>(
+  text: Str,
+) -> Navigator<D, R> fails RestoreProblem {
+  save = json.decode_saved<Save<D, R>>(text) catch error {
+    // Another version may have any form.
+    header = json.decode<Header>(text) catch other { fail :not_a_save("{other}") }
+    check_version(header.navstack_version)
+    fail :not_a_save("{error}")
+  }
+
+  check_version(save.navstack_version)
+  save.to_navigator()
+}
+
+fn check_version(version: Int) fails RestoreProblem {
+  if version != save_version { fail :unknown_version(version) }
+}
+
+fn Save.to_navigator(self) -> Navigator<D, R> fails RestoreProblem {
+  layout = @to_layout()
+  open = layout.checked_ids()
+  guarded = set_within(@guarded, open)
+    else fail :breaks_rules("a guard is repeated, or is on a screen that isn't open")
+  asked = Size.of(@next_question) else fail :breaks_rules("the next question's id is out of range")
+  held = if @waiting is some(waiting) { waiting.to_held(layout, guarded, asked) } else { none }
+  Navigator { layout, guarded, held, asked }
+}
+
+fn Save.to_layout(self) -> Layout<D> fails RestoreProblem {
+  if @tabs.any(stack => stack.is_empty()) { fail :breaks_rules("a tab is empty") }
+  if @flows.any(stack => stack.is_empty()) { fail :breaks_rules("a flow is empty") }
+  if not 0 <= @selected_tab < @tabs.size { fail :breaks_rules("the selected tab doesn't exist") }
+  opened = Size.of(@next_screen) else fail :breaks_rules("the next screen's id is out of range")
+  Layout { stacks: @tabs + @flows, tab_count: @tabs.size, selected_tab: @selected_tab, opened }
+}
+
+// The ids of the open screens. It fails if an id or a ticket is repeated, or is yet to be given
+// out.
+fn Layout.checked_ids(self) -> Set<ScreenId> fails RestoreProblem {
+  var ids = Set<ScreenId>(), tickets = Set<Ticket>()
+  for stack in @stacks {
+    for screen in stack {
+      if screen.id.number >= @opened { fail :breaks_rules("an id would be given out again") }
+      if not ids.add(screen.id) { fail :breaks_rules("two screens have the same id") }
+      ticket = screen.ticket else continue
+      if ticket.number >= @opened { fail :breaks_rules("a ticket would be given out again") }
+      if not tickets.add(ticket) { fail :breaks_rules("two screens have the same ticket") }
+    }
+  }
+
+  ids
+}
+
+// Returns none if an id is repeated, or isn't allowed.
+fn set_within(ids: [ScreenId], allowed: Set<ScreenId>) -> Set<ScreenId>? {
+  var set = Set<ScreenId>()
+  for id in ids {
+    if not allowed.has(id) or not set.add(id) { return none }
+  }
+
+  set
+}
+
+// Plans the navigation again. That gives the plan that was held, since the layout is the same.
+fn Waiting.to_held(self, layout: Layout<D>, guarded: Set<ScreenId>, asked: Size) -> Held<D, R>
+    fails RestoreProblem {
+  proved require layout.is_whole()
+
+  if @question.number + 1 != asked {
+    fail :breaks_rules("the open question isn't the last one that was asked")
+  }
+
+  if not has_ids_for(@steps, layout.opened) {
+    fail :breaks_rules("the waiting navigation would run out of ids")
+  }
+
+  plan = plan_for(layout, @steps) catch problem {
+    fail :breaks_rules("the waiting navigation is impossible, since {problem}")
+  }
+
+  // A screen that the navigation itself opens is never asked. This one's guard may be off by now.
+  screen = plan.left.first_where(screen => screen.id == @about and screen.id.number < layout.opened)
+    else fail :breaks_rules("the question isn't about an open screen that would be removed")
+
+  leaving = Set.of(plan.left.map(gone => gone.id))
+  agreed = set_within(@agreed, leaving.filter(id => guarded.has(id) and id != @about))
+    else fail :breaks_rules("a yes is repeated, or is from a screen that can't have given it")
+
+  Held { plan, steps: @steps, agreed, question: Question { id: @question, screen } }
+}
+
+// Whether there's an id left for each screen that the steps open. If not, planning would panic.
+fn has_ids_for<D: Owned + Copy, R: Owned + Copy>(steps: [Step<D, R>], opened: Size) -> Bool {
+  var count = opened
+  for step in steps {
+    more = match step {
+      :push(_) | :present(_) | :replace(_) => 1
+      :reset(roots) => roots.size
+      else => 0
+    }
+
+    count = Size.of(count + more) else return false
+  }
+
+  true
+}
