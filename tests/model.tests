@@ -212,6 +212,7 @@ type Call =
   | answer_newest(Bool)
   | answer_any(Pick, Bool)
   | set_guard(Pick, Bool)
+  | restart
 
 fn picked<T: Copy>(items: [T], pick: Pick) -> T? {
   if items.is_empty() { none } else { items[items.size - 1 - pick % items.size] }
@@ -294,6 +295,13 @@ fn Pair.set_guard(edit self, pick: Pick, is_guarded: Bool) {
   }
 }
 
+// The model is left alone, since saving and restoring must change nothing.
+fn Pair.restart(edit self) {
+  text = @app.save()
+  @app = App.restore(text)
+  expect @app.save() == text
+}
+
 fn Pair.call(edit self, call: Call) {
   match call {
     :one(move) => @navigate([move])
@@ -301,6 +309,7 @@ fn Pair.call(edit self, call: Call) {
     :answer_newest(is_yes) => @answer(0, is_yes)
     :answer_any(pick, is_yes) => @answer(pick, is_yes)
     :set_guard(pick, is_guarded) => @set_guard(pick, is_guarded)
+    :restart => @restart()
   }
 
   @check_state()
@@ -337,23 +346,36 @@ fn random_move(edit rng: random.Rng) -> Move {
   }
 }
 
+fn random_call(edit rng: random.Rng, is_waiting: Bool) -> Call {
+  roll = rng.below(10)
+  if roll < 4 {
+    :set_guard(rng.below(6), rng.below(2) == 0)
+  } else if roll == 4 {
+    :answer_any(rng.below(6), rng.below(2) == 0)
+  } else if is_waiting {
+    :answer_newest(roll > 5)
+  } else if roll < 7 {
+    :one(random_move(edit rng))
+  } else {
+    :several(random_move(edit rng), random_move(edit rng), random_move(edit rng))
+  }
+}
+
 // Generated lists are too short to turn a guard off and on again between two answers.
 test "it agrees with the model over long sessions" {
   var pair = Pair.new(), rng = random.new(u64(each(0..100)))
+  for _ in 0..200 { pair.call(random_call(edit rng, pair.request is not none)) }
+}
+
+// The model has no ids, so a twin that's never restored shows that those stay the same too.
+test "a restart after every call changes no answer" {
+  var pair = Pair.new(), twin = Pair.new(), rng = random.new(u64(each(100..140)))
   for _ in 0..200 {
-    roll = rng.below(10)
-    pair.call(
-      if roll < 4 {
-        :set_guard(rng.below(6), rng.below(2) == 0)
-      } else if roll == 4 {
-        :answer_any(rng.below(6), rng.below(2) == 0)
-      } else if pair.request is not none {
-        :answer_newest(roll > 5)
-      } else if roll < 7 {
-        :one(random_move(edit rng))
-      } else {
-        :several(random_move(edit rng), random_move(edit rng), random_move(edit rng))
-      }
-    )
+    call = random_call(edit rng, pair.request is not none)
+    pair.call(call)
+    pair.call(:restart)
+    twin.call(call)
+    expect pair.seen == twin.seen and pair.questions == twin.questions
+    expect pair.settled == twin.settled and pair.app.save() == twin.app.save()
   }
 }

@@ -1,5 +1,5 @@
 // Texts that can't be restored. Applications show the messages to people, so those are checked too.
-import navstack { Navigator, RestoreProblem }
+import navstack { Navigator, QuestionId, Report, RestoreProblem, to }
 import ./helpers { App }
 import ./samples { sending, shopping }
 
@@ -121,4 +121,51 @@ test "a waiting navigation is refused if it needs more ids than are left" {
 
   too_late = text.replace(`"next_screen":3`, "\"next_screen\":{(1 << 56) - needed + 1}")
   expect refusal(too_late) == :breaks_rules("the waiting navigation would run out of ids")
+}
+
+// Goes on from a navigator to the end, and checks that nothing is lost or given out twice.
+fn expect_sound(edit app: App) {
+  var seen = (app.tabs() + app.flows()).flat_map(stack => stack)
+  expect (app.tabs() + app.flows()).all(stack => not stack.is_empty())
+  var reports = List<Report<Text, Int>>(), questions = List<QuestionId>()
+  for round in 0..3 {
+    if round == 1 {
+      reports.push(app.navigate([:push(to("last", wants_result: true))]))
+    }
+
+    if round == 2 { reports.push(app.navigate([:reset(["end"])])) }
+    while app.question()?.id is some(question) {
+      expect not questions.has(question)
+      questions.push(question)
+      reports.push(app.answer(question, :yes))
+    }
+  }
+
+  seen.extend(reports.flat_map(report => report.entered))
+  left = reports.flat_map(report => report.left)
+  settled = reports.flat_map(report => report.settled)
+  for screen in seen[..seen.size - 1] {
+    expect seen.count(other => other.id == screen.id) == 1
+    expect left.count(gone => gone == screen) == 1 and not app.is_guarded(screen.id)
+    if screen.ticket is some(ticket) {
+      expect settled.count(settlement => settlement.ticket == ticket) == 1
+    }
+  }
+}
+
+test "a save with any one digit changed is either refused or sound" {
+  text = each(shopping().app, sending().app).save()
+  var accepted = 0
+  for at, byte in text.bytes {
+    if not byte.is_digit() { continue }
+    for digit in 0..10 {
+      changed = "{text.first_bytes(at)}{digit}{text.last_bytes(text.size - at - 1)}"
+      var app = App.restore(changed) catch _ { continue }
+      expect app.save() == changed
+      expect_sound(edit app)
+      if changed != text { accepted += 1 }
+    }
+  }
+
+  expect accepted > 0
 }
