@@ -1,12 +1,28 @@
 // A shop in the terminal, with a tab for browsing, a tab for the account and a checkout flow. Type
 // a command on each line, such as: view kettle, checkout, address, pick Oslo, close, no, pay.
+// Given a file name, it resumes from that file if it exists, and saves there after each command.
 import io
+import json { Json }
 import navstack { Answer, Navigator, Report, Step, Ticket, to }
+import system
 
 type Page = catalog | product(Text) | account | checkout | address_picker | receipt
 type Reply = address(Text) | paid
 
-type Shop { navigator: Navigator<Page, Reply>, address: Text? = none }
+Page is Json
+Reply is Json
+
+type Shop {
+  navigator: Navigator<Page, Reply>,
+  address: Text? = none,
+  // What the last command has to say, which is printed once it's saved.
+  output: List<Text> = [],
+}
+
+// The navigator's save is kept in one file with the shop's own data, so that they always agree.
+data SavedShop { navigator: Text, address: Text? }
+
+SavedShop is Json { is_saved = true }
 
 const help =
   "commands: view NAME, tab 0, tab 1, checkout, address, pick TOWN, pay, back, close, yes, no"
@@ -63,20 +79,20 @@ fn Shop.command(edit self, words: [Str]) {
       @handle(@navigator.answer(question.id, :yes))
     }
   } else {
-    Console.print(help)
+    @output.push(help)
   }
 }
 
 // Reports from `navigate` and from `answer` both come here.
 fn Shop.handle(edit self, report: Report<Page, Reply>) {
-  for screen in report.entered { Console.print("  entered {title(screen.destination)}") }
-  for screen in report.left { Console.print("  left {title(screen.destination)}") }
+  for screen in report.entered { @output.push("  entered {title(screen.destination)}") }
+  for screen in report.left { @output.push("  left {title(screen.destination)}") }
   for settlement in report.settled {
     match settlement.outcome {
       :returned(:address(town)) => @address = town
       :returned(:paid) =>
-        Console.print("  your order goes to {@address else "the shop, for pickup"}")
-      :canceled => Console.print("  canceled")
+        @output.push("  your order goes to {@address else "the shop, for pickup"}")
+      :canceled => @output.push("  canceled")
     }
   }
 }
@@ -89,12 +105,46 @@ fn Shop.prompt(self) -> Text {
   @navigator.stack().map(screen => title(screen.destination)).join(" > ")
 }
 
-fn main() {
-  var shop = Shop { navigator: Navigator<Page, Reply>.new([:catalog, :account]) }
+fn Shop.new() -> Shop {
+  Shop { navigator: Navigator<Page, Reply>.new([:catalog, :account]) }
+}
+
+fn Shop.resume(file: Path) -> Shop {
+  text = io.read(file) catch io.Error { reason: :missing, .. } { return Shop.new() }
+  saved = json.decode_saved<SavedShop>(text)
+  Shop { navigator: Navigator<Page, Reply>.restore(saved.navigator), address: saved.address }
+}
+
+// A kill leaves the old file or the new one, and never a part.
+fn Shop.save(self, file: Path) {
+  io.save(file, json.encode(SavedShop { navigator: @navigator.save(), address: @address }))
+}
+
+fn main() -> u8 {
+  file: Path? = match Env.args() {
+    [] => none
+    [name] => "{name}"
+    else => return io.report(2, "usage: shop [FILE]")
+  }
+
+  var shop = Shop.new()
+  if file is some(path) {
+    shop = Shop.resume(path) catch problem {
+      return io.report(1, "can't resume from {path}: {system.unquoted_line("{problem}")}")
+    }
+  }
+
   Console.print(help)
   Console.print(shop.prompt())
   io.each_stdin_line(f: line => {
-    shop.command(line.utf8_lossy().words().list()) catch problem { Console.print("  {problem}") }
+    shop.command(line.utf8_lossy().words().list()) catch problem { shop.output.push("  {problem}") }
+
+    // If an order were announced first, a kill here would let it be placed again.
+    if file is some(path) { shop.save(path) }
+    for said in shop.output { Console.print(said) }
+    shop.output.clear()
     Console.print(shop.prompt())
   })
+
+  0
 }

@@ -1,10 +1,18 @@
-import system { FakeLog, FakeStdin, FakeStdout }
+import system { FakeDisk, FakeEnv, FakeLog, FakeStdin, FakeStdout }
+import server/scenarios { CommandResult, check_all_or_nothing, read_file, run_command, write_file }
 
 // What the shop prints in answer to these commands, after its first prompt.
 fn session(commands: [Str]) -> List<Text> {
   var stdout = FakeStdout.new()
   var input = FakeStdin.new(commands.join("\n"))
-  code = with Stdin = edit input, Console = edit stdout, Log = FakeLog.new() { main() }
+  code = with Stdin = edit input,
+      Console = edit stdout,
+      Log = FakeLog.new(),
+      Env = FakeEnv.new(),
+      Fs, Disk, FileInfo, FileControl = FakeDisk.new() {
+    main()
+  }
+
   expect code == 0
   stdout.out.utf8_lossy().lines()[2..].map(line => "{line.trim()}")
 }
@@ -76,4 +84,68 @@ test "an order is placed just by paying at the checkout, and leaves nothing more
       expect prompt == "Catalog > Receipt" or prompt == "Account > Receipt"
     }
   }
+}
+
+// What a run on the file "shop.json" prints, from its first prompt on.
+fn resumed(commands: [Str]) -> List<Text> {
+  result = run_command("shop.json", input: commands.join("\n"))
+  expect result.exit_code == 0 and result.stderr == ""
+  result.stdout.lines()[1..].map(line => "{line.trim()}")
+}
+
+test "a run resumes where the last one stopped, address included" with scenarios {
+  scenarios.run(main, autostart: false, () => {
+    question = "Leave Checkout? yes or no"
+    expect resumed(["checkout", "address", "pick Oslo", "close"]).last() == question
+    expect resumed(["no", "pay"]) == [
+      question,
+      "Checkout",
+      "entered Receipt",
+      "left Checkout",
+      "your order goes to Oslo",
+      "Catalog > Receipt",
+    ]
+
+    expect resumed([]) == ["Catalog > Receipt"]
+  })
+}
+
+test "a file that can't be restored stops the shop, and is left alone" with scenarios {
+  (contents, reason) = each(
+    ("junk", "must be JSON"),
+    ("", "is empty"),
+    (`{"navigator":"[]"}`, "this isn't a save"),
+    (`{"navigator":"{\"navstack_version\":2}"}`, "the save has version 2"),
+  )
+
+  scenarios.run(main, autostart: false, () => {
+    write_file("shop.json", contents)
+    result = run_command("shop.json", input: "checkout\n")
+    expect result.exit_code == 1 and result.stdout == ""
+    expect result.stderr.starts_with("can't resume") and result.stderr.contains(reason)
+    expect read_file("shop.json") == contents
+  })
+}
+
+test "a kill, a power loss or a failing disk leaves the old file or the new" with scenarios {
+  scenarios.run(main, autostart: false, () => {
+    _ = resumed(["checkout", "address", "pick Oslo"])
+    check_all_or_nothing("shop.json", input: "pay\n", reads: ["shop.json"])
+  })
+}
+
+test "an order that can't be saved isn't announced" with scenarios {
+  scenarios.run(main, autostart: false, () => {
+    _ = resumed(["checkout"])
+    scenarios.main_host().edit_disk(disk => disk.free_bytes = 0)
+    result = run_command("shop.json", input: "pay\n")
+    expect result.exit_code == 1 and not result.stdout.contains("your order")
+    expect resumed([]) == ["Checkout"]
+  })
+}
+
+test "the shop takes one file at most" with scenarios {
+  scenarios.run(main, autostart: false, () => {
+    expect run_command("a b") == CommandResult { exit_code: 2, stderr: "usage: shop [FILE]\n" }
+  })
 }
