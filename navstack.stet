@@ -8,7 +8,7 @@ pub module
 
 must only panic explicitly
 
-import json { Json }
+import json { Json, RawJson }
 
 part accounting, guards, harms, laws, layout, meaning, plan, restoring, saving, tickets
 

@@ -31,7 +31,7 @@ data Header is Json { navstack_version: Int }
 pub fn Navigator.restore<D: Json + Owned + Copy, R: Json + Owned + Copy>(
   text: Str,
 ) -> Navigator<D, R> fails RestoreProblem {
-  save = json.decode_saved<Save<D, R>>(text) catch error {
+  save = json.decode_saved<RawSave>(text) catch error {
     // Another version may have any form.
     header = json.decode<Header>(text) catch other { fail :not_a_save("{other}") }
     check_version(header.navstack_version)
@@ -39,7 +39,13 @@ pub fn Navigator.restore<D: Json + Owned + Copy, R: Json + Owned + Copy>(
   }
 
   check_version(save.navstack_version)
-  save.to_navigator()
+  save.map(raw => from_raw<D>(raw), raw => from_raw<R>(raw)).to_navigator()
+}
+
+fn from_raw<T: Json + Owned>(raw: RawJson) -> T fails RestoreProblem {
+  json.decode_saved<T>(raw.text()) catch error {
+    fail :not_a_save("a destination or a result can't be read: {error}")
+  }
 }
 
 fn check_version(version: Int) fails RestoreProblem {

@@ -17,7 +17,11 @@ data Save<D: Owned + Copy, R: Owned + Copy> {
   waiting: Waiting<D, R>?,
 }
 
-Save<D: Json + Owned + Copy, R: Json + Owned + Copy> is Json { is_saved = true }
+Save<D: Json + Owned + Copy, R: Json + Owned + Copy> is Json
+
+// A save whose destinations and results are JSON already. Only this is written and read, since
+// `stet add` can't prove std's JSON code for a record of types that it doesn't know.
+type RawSave = Save<RawJson, RawJson>
 
 // A held navigation is saved as its steps and not its plan, so that no save can hold a plan that
 // steps couldn't lead to.
@@ -31,7 +35,11 @@ data Waiting<D: Owned + Copy, R: Owned + Copy> {
 // Returns the whole state as JSON text, even while a navigation waits. It only fails if a
 // destination or a result is nested too deeply to be read back.
 pub fn Navigator.save<D: Json + Owned + Copy, R: Json + Owned + Copy>(self) -> Text fails TooDeep {
-  json.encode_deep(@to_save())
+  json.encode(@to_save().map(destination => to_raw(destination), value => to_raw(value)))
+}
+
+fn to_raw<T: Json>(value: T) -> RawJson fails TooDeep {
+  RawJson.read_json(json.encode_deep(value)) else panic("a type's JSON writer writes JSON")
 }
 
 fn Navigator.to_save(self) -> Save<D, R> {
@@ -49,5 +57,58 @@ fn Navigator.to_save(self) -> Save<D, R> {
       about: held.question.screen.id,
       agreed: held.agreed.keys(),
     }),
+  }
+}
+
+// The same save, with each destination and each result converted.
+fn Save.map<D, R, D2: Owned + Copy, R2: Owned + Copy, E>(
+  self,
+  destination_of: fn(D) -> D2 fails E,
+  result_of: fn(R) -> R2 fails E,
+) -> Save<D2, R2> fails E {
+  Save {
+    navstack_version: @navstack_version,
+    tabs: @tabs.map(stack => stack.map(screen => screen.map(destination_of))),
+    flows: @flows.map(stack => stack.map(screen => screen.map(destination_of))),
+    selected_tab: @selected_tab,
+    guarded: @guarded,
+    next_screen: @next_screen,
+    next_question: @next_question,
+    waiting: @waiting.map(waiting => Waiting {
+      steps: waiting.steps.map(step => step.map(destination_of, result_of)),
+      question: waiting.question,
+      about: waiting.about,
+      agreed: waiting.agreed,
+    }),
+  }
+}
+
+fn Screen.map<D, D2: Owned + Copy, E>(self, destination_of: fn(D) -> D2 fails E) -> Screen<D2>
+    fails E {
+  Screen { id: @id, destination: destination_of(@destination), ticket: @ticket }
+}
+
+fn Opening.map<D, D2: Owned + Copy, E>(self, destination_of: fn(D) -> D2 fails E) -> Opening<D2>
+    fails E {
+  to(destination_of(@destination), @wants_result, @is_guarded)
+}
+
+fn Step.map<D, R, D2: Owned + Copy, R2: Owned + Copy, E>(
+  self,
+  destination_of: fn(D) -> D2 fails E,
+  result_of: fn(R) -> R2 fails E,
+) -> Step<D2, R2> fails E {
+  match self {
+    :push(opening) => :push(opening.map(destination_of))
+    :present(opening) => :present(opening.map(destination_of))
+    :replace(opening) => :replace(opening.map(destination_of))
+    :back => :back
+    :back_to(id) => :back_to(id)
+    :back_to_root => :back_to_root
+    :finish(ticket, value) => :finish(ticket, result_of(value))
+    :dismiss => :dismiss
+    :dismiss_all => :dismiss_all
+    :select_tab(tab) => :select_tab(tab)
+    :reset(roots) => :reset(roots.map(destination_of))
   }
 }
