@@ -242,3 +242,13 @@ internal fn guard_works_from_the_start(
 
   proof_only(app.layout.tally(:screen(screen.id)) == 1)
 }
+
+// No text crashes restoring. That's claimed here and not of `restore`, where it would also be a
+// claim about the code that reads an application's own types.
+internal fn restoring_never_crashes(text: Str) {
+  claim never panics except [next_number]
+  claim before next_number(number) { number < Size.largest() }
+  claim terminates
+
+  _ = App.restore(text) catch _ { return }
+}

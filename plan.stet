@@ -56,6 +56,7 @@ type Plan<D: Owned + Copy, R: Owned + Copy> {
   new_guards: List<ScreenId> = [],
 }
   claim accounts_for(@start, @layout, @entered, @left, @settled)
+  claim @layout.opened == @start.opened + @entered.size
   claim every screen in @entered { screen.id.number < @layout.opened }
   claim every id in @new_guards {
     id.number < @layout.opened and tally(@entered, :screen(id)) > 0
@@ -81,11 +82,17 @@ fn plan_for<D: Owned + Copy, R: Owned + Copy>(layout: Layout<D>, steps: [Step<D,
   // The results that are delivered are exactly those that the steps give, each to its own ticket.
   claim if succeeds { identical(results_in(result.settled), results_given(steps)) }
 
+  // It uses no more numbers than the steps open screens.
+  claim before next_number(number) { number < layout.opened + openings_in(steps).size }
+
   var plan = Plan<D, R> { start: proof_only(layout), layout }
   for done, step in steps {
     invariant after_steps(layout.course(), steps[..done]) returns course
       and identical(plan.course(), course)
 
+    invariant plan.layout.opened == layout.opened + openings_in(steps[..done]).size
+
+    prove openings_in(steps[..=done]).size <= openings_in(steps).size
     proof first_problem_stands(layout.course(), steps, done + 1)
     plan.apply(step)
   }
@@ -109,6 +116,8 @@ fn Plan.apply(edit self, step: Step<D, R>) fails Problem {
   claim if succeeds {
     identical(@openings(), (old self).openings() + openings_of(step))
   }
+
+  claim before next_number(number) { number < old @layout.opened + openings_of(step).size }
 
   front = @layout.front()
   match step {
@@ -166,10 +175,13 @@ fn Plan.reset(edit self, roots: [D]) fails Problem {
     identical(@openings(), (old self).openings() + roots.map(root => plain_opening(root)))
   }
 
+  claim before next_number(number) { number < old @layout.opened + roots.size }
+
   if roots.is_empty() { fail :no_tabs }
   @keep_stacks(0)
   for done, root in roots {
     invariant have_only_roots(@layout.stacks, roots[..done])
+    invariant @layout.opened == old @layout.opened + done
     invariant identical(@course(), (old self).course().first_stacks(0).with_roots(roots[..done]))
     invariant identical(
       @openings(),
@@ -212,6 +224,8 @@ fn Plan.uncover(edit self, stack: Size, height: Size) {
 }
 
 fn Plan.open_stack(edit self, opening: Opening<D>) {
+  claim before next_number(number) { number == old @layout.opened }
+
   @layout.stacks.push([])
   @open(@layout.stacks.size - 1, opening)
 }

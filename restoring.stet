@@ -53,8 +53,18 @@ fn check_version(version: Int) fails RestoreProblem {
 }
 
 fn Save.to_navigator(self) -> Navigator<D, R> fails RestoreProblem {
+  // The one line that's excused only panics on the last number, and it's never given that.
+  claim never panics except [next_number]
+  claim before next_number(number) { number < Size.largest() }
+  claim terminates
+
   layout = @to_layout()
-  open = layout.checked_ids()
+  screens = layout.stacks.flat_map(stack => stack)
+  prove every mark: Mark<D> { layout.tally(mark) == tally(screens, mark) } by {
+    tally_of_stacks(layout.stacks, mark)
+  }
+
+  open = checked_ids(screens, layout.opened)
   guarded = set_within(@guarded, open)
     else fail :breaks_rules("a guard is repeated, or is on a screen that isn't open")
   asked = Size.of(@next_question) else fail :breaks_rules("the next question's id is out of range")
@@ -70,18 +80,36 @@ fn Save.to_layout(self) -> Layout<D> fails RestoreProblem {
   Layout { stacks: @tabs + @flows, tab_count: @tabs.size, selected_tab: @selected_tab, opened }
 }
 
-// The ids of the open screens. It fails if an id or a ticket is repeated, or is yet to be given
-// out.
-fn Layout.checked_ids(self) -> Set<ScreenId> fails RestoreProblem {
+// The ids of these screens. It fails if an id or a ticket is repeated, or is yet to be given out.
+fn checked_ids<D: Owned + Copy>(screens: [Screen<D>], opened: Size) -> Set<ScreenId>
+    fails RestoreProblem {
+  claim succeeds == every mark: Mark<D> {
+    tally(screens, mark) <= if mark.number() < opened { 1 } else { 0 }
+  }
+
+  claim if succeeds {
+    every id: ScreenId { result.has(id) == (tally(screens, :screen(id)) > 0) }
+  }
+
   var ids = Set<ScreenId>(), tickets = Set<Ticket>()
-  for stack in @stacks {
-    for screen in stack {
-      if screen.id.number >= @opened { fail :breaks_rules("an id would be given out again") }
-      if not ids.add(screen.id) { fail :breaks_rules("two screens have the same id") }
-      ticket = screen.ticket else continue
-      if ticket.number >= @opened { fail :breaks_rules("a ticket would be given out again") }
-      if not tickets.add(ticket) { fail :breaks_rules("two screens have the same ticket") }
+  for done, screen in screens {
+    invariant every id: ScreenId { ids.has(id) == (tally(screens[..done], :screen(id)) > 0) }
+    invariant every ticket: Ticket {
+      tickets.has(ticket) == (tally(screens[..done], :ticket(ticket)) > 0)
     }
+
+    invariant every mark: Mark<D> {
+      tally(screens[..done], mark) <= if mark.number() < opened { 1 } else { 0 }
+    }
+
+    prove tally(screens, :screen(screen.id)) > tally(screens[..done], :screen(screen.id))
+    prove tally(screens[..done], :exactly(screen)) <= tally(screens[..done], :screen(screen.id))
+    if screen.id.number >= opened { fail :breaks_rules("an id would be given out again") }
+    if not ids.add(screen.id) { fail :breaks_rules("two screens have the same id") }
+    ticket = screen.ticket else continue
+    prove tally(screens, :ticket(ticket)) > tally(screens[..done], :ticket(ticket))
+    if ticket.number >= opened { fail :breaks_rules("a ticket would be given out again") }
+    if not tickets.add(ticket) { fail :breaks_rules("two screens have the same ticket") }
   }
 
   ids
@@ -89,6 +117,10 @@ fn Layout.checked_ids(self) -> Set<ScreenId> fails RestoreProblem {
 
 // Returns none if an id is repeated, or isn't allowed.
 fn set_within(ids: [ScreenId], allowed: Set<ScreenId>) -> Set<ScreenId>? {
+  claim if result is some(set) {
+    set.keys() == ids and every id in set { allowed.has(id) }
+  }
+
   var set = Set<ScreenId>()
   for id in ids {
     if not allowed.has(id) or not set.add(id) { return none }
@@ -101,6 +133,13 @@ fn set_within(ids: [ScreenId], allowed: Set<ScreenId>) -> Set<ScreenId>? {
 fn Waiting.to_held(self, layout: Layout<D>, guarded: Set<ScreenId>, asked: Size) -> Held<D, R>
     fails RestoreProblem {
   proved require layout.is_whole()
+
+  claim if succeeds {
+    identical(result.plan.start, layout)
+      and result.plan.layout.is_whole()
+      and layout.tally(:exactly(result.question.screen)) > 0
+      and result.question.id.number + 1 == asked
+  }
 
   if @question.number + 1 != asked {
     fail :breaks_rules("the open question isn't the last one that was asked")
@@ -118,6 +157,7 @@ fn Waiting.to_held(self, layout: Layout<D>, guarded: Set<ScreenId>, asked: Size)
   screen = plan.left.first_where(screen => screen.id == @about and screen.id.number < layout.opened)
     else fail :breaks_rules("the question isn't about an open screen that would be removed")
 
+  prove tally(plan.left, :exactly(screen)) > 0
   leaving = Set.of(plan.left.map(gone => gone.id))
   agreed = set_within(@agreed, leaving.filter(id => guarded.has(id) and id != @about))
     else fail :breaks_rules("a yes is repeated, or is from a screen that can't have given it")
@@ -127,8 +167,13 @@ fn Waiting.to_held(self, layout: Layout<D>, guarded: Set<ScreenId>, asked: Size)
 
 // Whether there's an id left for each screen that the steps open. If not, planning would panic.
 fn has_ids_for<D: Owned + Copy, R: Owned + Copy>(steps: [Step<D, R>], opened: Size) -> Bool {
+  claim result == (opened + openings_in(steps).size <= Size.largest())
+
   var count = opened
-  for step in steps {
+  for done, step in steps {
+    invariant count == opened + openings_in(steps[..done]).size
+
+    prove openings_in(steps[..=done]).size <= openings_in(steps).size
     more = match step {
       :push(_) | :present(_) | :replace(_) => 1
       :reset(roots) => roots.size
@@ -139,4 +184,11 @@ fn has_ids_for<D: Owned + Copy, R: Owned + Copy>(steps: [Step<D, R>], opened: Si
   }
 
   true
+}
+
+// Counting in each stack is the same as counting in all of their screens together.
+proof fn tally_of_stacks<D: Owned + Copy>(stacks: [List<Screen<D>>], mark: Mark<D>) {
+  claim stacks.sum(stack => tally(stack, mark)) == tally(stacks.flat_map(stack => stack), mark)
+
+  if stacks.size > 0 { tally_of_stacks(stacks[..stacks.size - 1], mark) }
 }
