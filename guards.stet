@@ -125,6 +125,7 @@ fn Navigator.ask_or_commit(
   take agreed: Set<ScreenId>,
 ) -> Report<D, R> {
   proved require plan.layout.is_whole() and identical(plan.start, @layout) and @held is none
+  proved require is_plan_for(@layout, steps, plan) and may_have_agreed(agreed, plan, @guarded)
 
   claim accounts_for(old @layout, @layout, result.entered, result.left, result.settled)
   claim @holds_or_did(old plan, old self, result)
@@ -139,6 +140,17 @@ fn Navigator.ask_or_commit(
   @asked = next_number(@asked)
   @held = Held { plan, steps, agreed, question }
   Report { status: :waiting(question) }
+}
+
+// Whether each of these screens is guarded, and would leave.
+spec fn may_have_agreed<D: Owned + Copy, R: Owned + Copy>(
+  agreed: Set<ScreenId>,
+  plan: Plan<D, R>,
+  guarded: Set<ScreenId>,
+) -> Bool {
+  every id: ScreenId {
+    if agreed.has(id) { guarded.has(id) and tally(plan.left, :screen(id)) > 0 }
+  }
 }
 
 // Whether a question was asked, and is no longer open.

@@ -93,7 +93,15 @@ pub type Navigator<D: Owned + Copy, R: Owned + Copy> {
   claim if @held is some(held) { identical(held.plan.start, @layout) }
   claim if @held is some(held) { @layout.tally(:exactly(held.question.screen)) > 0 }
   claim if @held is some(held) {
-    held.plan.layout.is_whole() and held.question.id.number < @asked
+    held.plan.layout.is_whole() and held.question.id.number + 1 == @asked
+  }
+  claim if @held is some(held) { is_plan_for(@layout, held.steps, held.plan) }
+  claim if @held is some(held) { tally(held.plan.left, :exactly(held.question.screen)) > 0 }
+
+  // A yes only stands for a guarded screen that would leave, and that isn't being asked.
+  claim if @held is some(held) {
+    may_have_agreed(held.agreed, held.plan, @guarded)
+      and not held.agreed.has(held.question.screen.id)
   }
 
   // A question that has been answered is never open again.

@@ -286,6 +286,18 @@ fn Plan.close_top(edit self, stack: Size, take outcome: Outcome<R>) {
   @left.push(screen)
 }
 
+// Whether these steps are possible, and planning them again would give this very plan.
+spec fn is_plan_for<D: Owned + Copy, R: Owned + Copy>(
+  layout: Layout<D>,
+  steps: [Step<D, R>],
+  plan: Plan<D, R>,
+) -> Bool {
+  layout.is_whole()
+    and after_steps(layout.course(), steps) returns _
+    and plan.entered.size == openings_in(steps).size
+    and if plan_for(layout, steps) returns planned { identical(planned, plan) }
+}
+
 // Whether the layout now has these stacks, with the same tabs as before and the same one selected.
 spec fn Plan.has_stacks(self, stacks: [List<Screen<D>>], before: Plan<D, R>) -> Bool {
   identical(@layout.stacks, stacks)

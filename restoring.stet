@@ -141,6 +141,13 @@ fn Waiting.to_held(self, layout: Layout<D>, guarded: Set<ScreenId>, asked: Size)
       and result.question.id.number + 1 == asked
   }
 
+  claim if succeeds {
+    is_plan_for(layout, result.steps, result.plan)
+      and tally(result.plan.left, :exactly(result.question.screen)) > 0
+      and may_have_agreed(result.agreed, result.plan, guarded)
+      and not result.agreed.has(result.question.screen.id)
+  }
+
   if @question.number + 1 != asked {
     fail :breaks_rules("the open question isn't the last one that was asked")
   }
@@ -158,11 +165,24 @@ fn Waiting.to_held(self, layout: Layout<D>, guarded: Set<ScreenId>, asked: Size)
     else fail :breaks_rules("the question isn't about an open screen that would be removed")
 
   prove tally(plan.left, :exactly(screen)) > 0
-  leaving = Set.of(plan.left.map(gone => gone.id))
+  leaving = ids_of(plan.left)
   agreed = set_within(@agreed, leaving.filter(id => guarded.has(id) and id != @about))
     else fail :breaks_rules("a yes is repeated, or is from a screen that can't have given it")
 
   Held { plan, steps: @steps, agreed, question: Question { id: @question, screen } }
+}
+
+fn ids_of<D: Owned + Copy>(screens: [Screen<D>]) -> Set<ScreenId> {
+  claim every id: ScreenId { result.has(id) == (tally(screens, :screen(id)) > 0) }
+
+  var ids = Set<ScreenId>()
+  for done, screen in screens {
+    invariant every id: ScreenId { ids.has(id) == (tally(screens[..done], :screen(id)) > 0) }
+
+    ids.add(screen.id)
+  }
+
+  ids
 }
 
 // Whether there's an id left for each screen that the steps open. If not, planning would panic.
