@@ -252,3 +252,32 @@ internal fn restoring_never_crashes(text: Str) {
 
   _ = App.restore(text) catch _ { return }
 }
+
+// Any navigator's save is accepted, and gives the same state in every part, so no later call can
+// tell the two apart. This leaves out the JSON, and takes each value to read back as it was
+// written.
+internal fn restoring_changes_nothing(app: App) -> ProofOnly<Bool> {
+  claim result
+
+  save = app.to_save().map(destination => destination, value => value)
+  prove identical(save, app.to_save())
+  again = save.to_navigator() catch _ { return proof_only(false) }
+  prove identical(again.layout, app.layout)
+  prove identical(again.held?.steps, app.held?.steps)
+  prove identical(again.held?.plan, app.held?.plan)
+  if again.held is some(one) and app.held is some(other) {
+    prove tally(one.plan.left, :screen(one.question.screen.id)) == 1
+    prove one.plan.left.has(other.question.screen)
+    proof same_screen(one.plan.left, one.question.screen, other.question.screen)
+  }
+
+  proof_only(
+    identical(again.layout, app.layout)
+      and again.guarded.keys() == app.guarded.keys()
+      and again.asked == app.asked
+      and identical(again.held?.plan, app.held?.plan)
+      and identical(again.held?.steps, app.held?.steps)
+      and identical(again.held?.question, app.held?.question)
+      and again.held?.agreed.keys() == app.held?.agreed.keys()
+  )
+}

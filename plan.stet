@@ -293,7 +293,8 @@ spec fn is_plan_for<D: Owned + Copy, R: Owned + Copy>(
   plan: Plan<D, R>,
 ) -> Bool {
   layout.is_whole()
-    and after_steps(layout.course(), steps) returns _
+    and after_steps(layout.course(), steps) returns course
+    and identical(plan.left, course.left)
     and plan.entered.size == openings_in(steps).size
     and if plan_for(layout, steps) returns planned { identical(planned, plan) }
 }

@@ -58,6 +58,14 @@ fn Save.to_navigator(self) -> Navigator<D, R> fails RestoreProblem {
   claim before next_number(number) { number < Size.largest() }
   claim terminates
 
+  claim if succeeds { @describes(result) }
+  claim if succeeds and result.held is some(held) { plan_for(result.layout, held.steps) returns _ }
+
+  // It's only refused if no navigator that keeps the rules would be saved like this.
+  claim every navigator: Navigator<D, R> {
+    if @describes(navigator) { succeeds }
+  }
+
   layout = @to_layout()
   screens = layout.stacks.flat_map(stack => stack)
   prove every mark: Mark<D> { layout.tally(mark) == tally(screens, mark) } by {
@@ -68,6 +76,14 @@ fn Save.to_navigator(self) -> Navigator<D, R> fails RestoreProblem {
   guarded = set_within(@guarded, open)
     else fail :breaks_rules("a guard is repeated, or is on a screen that isn't open")
   asked = Size.of(@next_question) else fail :breaks_rules("the next question's id is out of range")
+  prove every navigator: Navigator<D, R> {
+    if @describes(navigator) and @waiting is some(waiting) {
+      waiting.is_sound(layout, guarded.keys(), asked)
+    }
+  } by {
+    held_is_sound(self, navigator)
+  }
+
   held = if @waiting is some(waiting) { waiting.to_held(layout, guarded, asked) } else { none }
   Navigator { layout, guarded, held, asked }
 }
@@ -121,8 +137,12 @@ fn set_within(ids: [ScreenId], allowed: Set<ScreenId>) -> Set<ScreenId>? {
     set.keys() == ids and every id in set { allowed.has(id) }
   }
 
+  claim if ids.all_distinct(id => id) and every id in ids { allowed.has(id) } { result is not none }
+
   var set = Set<ScreenId>()
-  for id in ids {
+  for done, id in ids {
+    invariant set.keys() == ids[..done]
+
     if not allowed.has(id) or not set.add(id) { return none }
   }
 
@@ -134,6 +154,8 @@ fn Waiting.to_held(self, layout: Layout<D>, guarded: Set<ScreenId>, asked: Size)
     fails RestoreProblem {
   proved require layout.is_whole()
 
+  claim if @is_sound(layout, guarded.keys(), asked) { succeeds }
+  claim if succeeds { @describes(result) and plan_for(layout, @steps) returns _ }
   claim if succeeds {
     identical(result.plan.start, layout)
       and result.plan.layout.is_whole()
@@ -211,4 +233,36 @@ proof fn tally_of_stacks<D: Owned + Copy>(stacks: [List<Screen<D>>], mark: Mark<
   claim stacks.sum(stack => tally(stack, mark)) == tally(stacks.flat_map(stack => stack), mark)
 
   if stacks.size > 0 { tally_of_stacks(stacks[..stacks.size - 1], mark) }
+}
+
+// Whether a navigation could be waiting like this, with these screens and guards.
+spec fn Waiting.is_sound(self, layout: Layout<D>, guarded: [ScreenId], asked: Int) -> Bool {
+  opaque
+
+  after_steps(layout.course(), @steps) returns course
+    and layout.opened + openings_in(@steps).size <= Size.largest()
+    and @question.number + 1 == asked
+    and @about.number < layout.opened
+    and tally(course.left, :screen(@about)) > 0
+    and @agreed.all_distinct(id => id)
+    and every id in @agreed {
+      guarded.has(id) and id != @about and tally(course.left, :screen(id)) > 0
+    }
+}
+
+// A navigation that really is held is saved as a sound one.
+proof fn held_is_sound<D: Owned + Copy, R: Owned + Copy>(
+  save: Save<D, R>,
+  navigator: Navigator<D, R>,
+) {
+  claim if save.describes(navigator) and save.waiting is some(waiting) {
+    waiting.is_sound(navigator.layout, save.guarded, navigator.asked)
+  }
+
+  if save.describes(navigator) and navigator.held is some(held) {
+    screen = held.question.screen
+    prove screen.id.number < navigator.layout.opened
+    prove tally(held.plan.left, :screen(screen.id)) > 0
+    prove held.agreed.keys().all_distinct(id => id)
+  }
 }

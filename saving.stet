@@ -43,6 +43,8 @@ fn to_raw<T: Json>(value: T) -> RawJson fails TooDeep {
 }
 
 fn Navigator.to_save(self) -> Save<D, R> {
+  claim result.describes(self)
+
   Save {
     navstack_version: save_version,
     tabs: @tabs(),
@@ -111,4 +113,26 @@ fn Step.map<D, R, D2: Owned + Copy, R2: Owned + Copy, E>(
     :select_tab(tab) => :select_tab(tab)
     :reset(roots) => :reset(roots.map(destination_of))
   }
+}
+
+// Whether a save holds just what a navigator does.
+spec fn Save.describes(self, navigator: Navigator<D, R>) -> Bool {
+  identical(@tabs + @flows, navigator.layout.stacks)
+    and @tabs.size == navigator.layout.tab_count
+    and @selected_tab == navigator.layout.selected_tab
+    and @next_screen == navigator.layout.opened
+    and @guarded == navigator.guarded.keys()
+    and @next_question == navigator.asked
+    and if @waiting is some(waiting) {
+      navigator.held is some(held) and waiting.describes(held)
+    } else {
+      navigator.held is none
+    }
+}
+
+spec fn Waiting.describes(self, held: Held<D, R>) -> Bool {
+  identical(@steps, held.steps)
+    and @question == held.question.id
+    and @about == held.question.screen.id
+    and @agreed == held.agreed.keys()
 }
