@@ -182,6 +182,7 @@ internal fn screen_stays_until_it_leaves(edit app: App, calls: [Call], place: Pl
         is_counted(app.layout, stack, place.height, :screen(screen.id))
       }
 
+      // So the screen itself left, and `gone` can be no other.
       prove tally(report.left, :exactly(screen)) > 0
       proof same_screen(report.left, screen, gone)
       return gone == screen

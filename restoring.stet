@@ -198,11 +198,7 @@ fn ids_of<D: Owned + Copy>(screens: [Screen<D>]) -> Set<ScreenId> {
   claim every id: ScreenId { result.has(id) == (tally(screens, :screen(id)) > 0) }
 
   var ids = Set<ScreenId>()
-  for done, screen in screens {
-    invariant every id: ScreenId { ids.has(id) == (tally(screens[..done], :screen(id)) > 0) }
-
-    ids.add(screen.id)
-  }
+  for screen in screens { ids.add(screen.id) }
 
   ids
 }
@@ -215,7 +211,6 @@ fn has_ids_for<D: Owned + Copy, R: Owned + Copy>(steps: [Step<D, R>], opened: Si
   for done, step in steps {
     invariant count == opened + openings_in(steps[..done]).size
 
-    prove openings_in(steps[..=done]).size <= openings_in(steps).size
     more = match step {
       :push(_) | :present(_) | :replace(_) => 1
       :reset(roots) => roots.size
