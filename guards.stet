@@ -4,7 +4,8 @@
 part of navstack
 
 // Names one asking of a guard. A navigator never gives the same id to two questions, even if
-// they're about the same screen. Use it only with the navigator that it came from.
+// they're about the same screen. Use it only with the navigator that it came from, or one restored
+// from it.
 pub type QuestionId { number: Size }
 
 pub QuestionId is Equal, Json
@@ -125,11 +126,12 @@ fn Navigator.ask_or_commit(
   take agreed: Set<ScreenId>,
 ) -> Report<D, R> {
   proved require plan.layout.is_whole() and identical(plan.start, @layout) and @held is none
-  proved require is_plan_for(@layout, steps, plan) and may_have_agreed(agreed, plan, @guarded)
+  proved require may_have_agreed(agreed, plan, @guarded)
 
   claim accounts_for(old @layout, @layout, result.entered, result.left, result.settled)
   claim @holds_or_did(old plan, old self, result)
   claim if @held is some(held) { held.question.id.number == old @asked }
+  claim if @held is some(held) { identical(held.steps, old steps) }
   claim old @asked <= @asked <= old @asked + 1
   claim @heeds_guards(old self, result, id => (old agreed).has(id))
 
@@ -140,6 +142,11 @@ fn Navigator.ask_or_commit(
   @asked = next_number(@asked)
   @held = Held { plan, steps, agreed, question }
   Report { status: :waiting(question) }
+}
+
+// Whether the steps that a save would hold are those of the plan that's held, if one is.
+spec fn Navigator.has_steps_of_plan(self) -> Bool {
+  if @held is some(held) { is_plan_for(@layout, held.steps, held.plan) } else { true }
 }
 
 // Whether each of these screens is guarded, and would leave.

@@ -3,7 +3,8 @@
 part of navstack
 
 // Names one opening of a destination. A navigator never gives the same id to two screens. Nothing
-// ties an id to its navigator, so use it only with the one that it came from.
+// ties an id to its navigator, so use it only with the one that it came from, or one restored from
+// it.
 pub type ScreenId { number: Size }
 
 pub ScreenId is Equal, Json

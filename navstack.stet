@@ -95,13 +95,18 @@ pub type Navigator<D: Owned + Copy, R: Owned + Copy> {
   claim if @held is some(held) {
     held.plan.layout.is_whole() and held.question.id.number + 1 == @asked
   }
-  claim if @held is some(held) { is_plan_for(@layout, held.steps, held.plan) }
   claim if @held is some(held) { tally(held.plan.left, :exactly(held.question.screen)) > 0 }
 
   // A yes only stands for a guarded screen that would leave, and that isn't being asked.
   claim if @held is some(held) {
     may_have_agreed(held.agreed, held.plan, @guarded)
       and not held.agreed.has(held.question.screen.id)
+  }
+
+  // This holds from `new` or `restore` on. It isn't a claim on every value, since each importer's
+  // release has to prove those again, and can't prove this one.
+  claim every pub method {
+    if (old self).has_steps_of_plan() { @has_steps_of_plan() }
   }
 
   // A question that has been answered is never open again.

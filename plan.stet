@@ -286,17 +286,18 @@ fn Plan.close_top(edit self, stack: Size, take outcome: Outcome<R>) {
   @left.push(screen)
 }
 
-// Whether these steps are possible, and planning them again would give this very plan.
+// Whether these steps are possible, and the plan holds just what they ask for.
 spec fn is_plan_for<D: Owned + Copy, R: Owned + Copy>(
   layout: Layout<D>,
   steps: [Step<D, R>],
   plan: Plan<D, R>,
 ) -> Bool {
-  layout.is_whole()
-    and after_steps(layout.course(), steps) returns course
-    and identical(plan.left, course.left)
-    and plan.entered.size == openings_in(steps).size
-    and if plan_for(layout, steps) returns planned { identical(planned, plan) }
+  opaque
+
+  after_steps(layout.course(), steps) returns course
+    and identical(plan.course(), course)
+    and identical(plan.openings(), openings_in(steps))
+    and identical(results_in(plan.settled), results_given(steps))
 }
 
 // Whether the layout now has these stacks, with the same tabs as before and the same one selected.

@@ -58,12 +58,11 @@ fn Save.to_navigator(self) -> Navigator<D, R> fails RestoreProblem {
   claim before next_number(number) { number < Size.largest() }
   claim terminates
 
-  claim if succeeds { @describes(result) }
-  claim if succeeds and result.held is some(held) { plan_for(result.layout, held.steps) returns _ }
+  claim if succeeds { @describes(result) and result.has_steps_of_plan() }
 
   // It's only refused if no navigator that keeps the rules would be saved like this.
   claim every navigator: Navigator<D, R> {
-    if @describes(navigator) { succeeds }
+    if @describes(navigator) and navigator.has_steps_of_plan() { succeeds }
   }
 
   layout = @to_layout()
@@ -77,7 +76,7 @@ fn Save.to_navigator(self) -> Navigator<D, R> fails RestoreProblem {
     else fail :breaks_rules("a guard is repeated, or is on a screen that isn't open")
   asked = Size.of(@next_question) else fail :breaks_rules("the next question's id is out of range")
   prove every navigator: Navigator<D, R> {
-    if @describes(navigator) and @waiting is some(waiting) {
+    if @describes(navigator) and navigator.has_steps_of_plan() and @waiting is some(waiting) {
       waiting.is_sound(layout, guarded.keys(), asked)
     }
   } by {
@@ -155,7 +154,10 @@ fn Waiting.to_held(self, layout: Layout<D>, guarded: Set<ScreenId>, asked: Size)
   proved require layout.is_whole()
 
   claim if @is_sound(layout, guarded.keys(), asked) { succeeds }
-  claim if succeeds { @describes(result) and plan_for(layout, @steps) returns _ }
+  claim if succeeds {
+    @describes(result) and is_plan_for(layout, @steps, result.plan)
+  }
+
   claim if succeeds {
     identical(result.plan.start, layout)
       and result.plan.layout.is_whole()
@@ -164,8 +166,7 @@ fn Waiting.to_held(self, layout: Layout<D>, guarded: Set<ScreenId>, asked: Size)
   }
 
   claim if succeeds {
-    is_plan_for(layout, result.steps, result.plan)
-      and tally(result.plan.left, :exactly(result.question.screen)) > 0
+    tally(result.plan.left, :exactly(result.question.screen)) > 0
       and may_have_agreed(result.agreed, result.plan, guarded)
       and not result.agreed.has(result.question.screen.id)
   }
@@ -250,11 +251,13 @@ proof fn held_is_sound<D: Owned + Copy, R: Owned + Copy>(
   save: Save<D, R>,
   navigator: Navigator<D, R>,
 ) {
-  claim if save.describes(navigator) and save.waiting is some(waiting) {
+  claim if save.describes(navigator)
+      and navigator.has_steps_of_plan()
+      and save.waiting is some(waiting) {
     waiting.is_sound(navigator.layout, save.guarded, navigator.asked)
   }
 
-  if save.describes(navigator) and navigator.held is some(held) {
+  if save.describes(navigator) and navigator.has_steps_of_plan() and navigator.held is some(held) {
     screen = held.question.screen
     prove screen.id.number < navigator.layout.opened
     prove tally(held.plan.left, :screen(screen.id)) > 0

@@ -3,7 +3,7 @@
 part of navstack
 
 // Stands for the result of one screen, and is settled when that screen is removed. Use it only with
-// the navigator that it came from.
+// the navigator that it came from, or one restored from it.
 pub type Ticket { number: Size }
 
 pub Ticket is Equal, Json
