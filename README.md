@@ -41,6 +41,8 @@ Pass every report, from `navigate` and from `answer`, to one function of yours, 
 | `answer(question_id, :yes)` or `:no` | Answers a guard, and returns a Report. |
 | `set_guard(screen_id, is_guarded)` | Turns an open screen's guard on or off. |
 | `current()`, `stack()`, `tabs()`, `flows()`, `selected_tab()`, `question()`, `is_guarded(screen_id)` | Read the state, to draw it. |
+| `save()` | Returns the whole state as JSON text. |
+| `Navigator<D, R>.restore(text)` | Returns the navigator that was saved, or fails with a RestoreProblem. |
 
 A Report has the lists `entered`, `left` and `settled`, which are empty unless its `status` is `:done`. The other statuses are `:waiting(question)`, `:refused` after a no, and `:ignored` after a late or repeated answer. A screen that one navigation both opens and closes is in `entered` and in `left`, so handle them in that order.
 
@@ -64,11 +66,80 @@ A screen that's removed in any way but by `:finish` with its own ticket has that
 - A guard is asked when its screen would be removed, even by `:finish`, and not when it's covered or its tab is hidden. To finish without asking the user, answer yes yourself when the question is about that screen. Don't turn its guard off for that, since it would stay off if the navigation failed or another guard said no.
 - Guards are asked one at a time, from the top down. A single no drops the navigation, along with any result that it carried.
 - While one navigation waits, another fails with `:busy`. To replace the one that's waiting, answer no first.
+- A yes to the open question counts even if that guard went off and on since it was asked. If you'd rather ask again, answer no yourself.
+
+## Saving and restoring
+If your destinations and results can be written as JSON, you can save a navigator at any time, even while a navigation waits. Screen ids, tickets and question ids are JSON too, so you can keep them with your own data. The package touches no file.
+
+```stet
+import io
+import json { Json }
+import local/navstack { Navigator, Ticket, to }
+
+type Page = welcome | disk
+type Reply = chosen(Text)
+data Progress { navigator: Text, choice: Ticket }
+
+Page is Json { is_saved = true }
+Reply is Json { is_saved = true }
+Progress is Json { is_saved = true }
+
+fn main() {
+  var app = Navigator<Page, Reply>.new([:welcome])
+  opened = app.navigate([:push(to(:disk, wants_result: true, is_guarded: true))])
+  choice = opened.ticket() else panic("no guard is in the way of a push")
+  _ = app.navigate([:finish(choice, :chosen("sda"))])  // This waits for the guard.
+
+  // One write holds the save and your own data, so that they always agree.
+  io.save("progress.json", json.encode(Progress { navigator: app.save(), choice }))
+
+  // After a reboot, the same question is open.
+  progress = json.decode_saved<Progress>(io.read("progress.json"))
+  var resumed = Navigator<Page, Reply>.restore(progress.navigator)
+  question = resumed.question()?.id else panic("it was saved while it waited")
+  report = resumed.answer(question, :yes)
+  if report.outcome(progress.choice) is some(:returned(:chosen(disk))) {
+    Console.print("Install on {disk}")
+  }
+}
+```
+
+Restoring enters, leaves and settles nothing, so draw the screens from `tabs()`, `flows()` and `question()`. Stet counts your two types as saved ones, so run `stet accept` before a release (`stet doc SCHEMAS`). `save` fails with `TooDeep` if one of your values nests more than 256 levels deep. The demo resumes from a file if you give it one, as in `stet run demo/main.stet -- shop.json`.
+
+A text that can't be restored is refused whole, and `"{problem}"` says why.
+
+| RestoreProblem | The text |
+|-|-|
+| `:not_a_save(reason)` | Isn't a save of these types. It may be cut off, or have a field that's unknown. |
+| `:unknown_version(n)` | Is a save in another version of the format. |
+| `:breaks_rules(reason)` | Holds a state that no navigator may be in, such as an empty flow, a repeated id or an impossible navigation. An edit that leaves a sound state is accepted. |
+
+### The form of a save
+This is the example's save, with spaces added.
+
+```json
+{
+  "navstack_version": 1,
+  "tabs": [[{"id": 0, "destination": "welcome"}, {"id": 1, "destination": "disk", "ticket": 1}]],
+  "flows": [],
+  "selected_tab": 0,
+  "guarded": [1],
+  "next_screen": 2,
+  "next_question": 1,
+  "waiting": {"steps": [{"finish": [1, {"chosen": "sda"}]}], "question": 0, "about": 1, "agreed": []}
+}
+```
+
+Each tab and flow lists its screens from the bottom up. `next_screen` and `next_question` are the next ids to give out. `waiting` is left out unless a navigation waits. It has that navigation's steps, the open question's id, the screen that it's about, and the screens whose yeses stand. A save holds no destination of a screen that has left, no result that was delivered, and nothing that a refused navigation carried.
 
 ## Limits
-Give an id or a ticket only to the navigator that it came from. Every navigator counts from zero, so another would take it for one of its own, and a late yes could close the wrong screen. To start again, as on signing out, use `:reset` and not a new navigator. A copy is a separate navigator too: it settles its own copy of each ticket, and one that's put back, as for undo, gives out the same ids again.
+A save is a copy, so restoring an older one settles tickets again and gives out later ids again. Store the save with your own data, after each call that changes the navigator.
+
+Give an id or a ticket only to the navigator that it came from, or to one restored from it. Every navigator counts from zero, so another would take it for one of its own, and a late yes could close the wrong screen. To start again, as on signing out, use `:reset` and not a new navigator. A copy is a separate navigator too: it settles its own copy of each ticket, and one that's put back, as for undo, gives out the same ids again.
 
 A navigation copies the open screens, which took about 2 µs with 50 open and 0.2 ms with 5,000. If a destination is large, keep it in a `Frozen`. An answer, `set_guard`, `:back_to` and `:finish` each search the screens, so answering 5,000 guards in one navigation took 0.1 s in all, and 40,000 took 13 s.
+
+With 10,000 screens open, saving and restoring each took a few milliseconds. Restoring plans a waiting navigation again, which took 0.1 s for one with 10,000 `:finish` steps.
 
 ## What's proved
 - **Whole or not at all.** A navigation that fails, waits or is refused leaves every stack and ticket as it was. One that's done has opened and closed just what its steps asked for, in order, whatever calls came while it waited.
@@ -79,7 +150,9 @@ A navigation copies the open screens, which took about 2 µs with 50 open and 0.
 - **Reports.** The screens in `entered` and `left` are the whole difference between before and after, and no id is used twice. A screen keeps its destination, its ticket and its place until it's in `left`, and the one there is the very one that was open. `ticket()` gives the last ticket that the call issued, and `outcome()` gives what `settled` holds for a ticket.
 - **There's always a screen.** No tab or flow is ever empty, and `current()` is the top of the last flow, or else of the selected tab.
 - **No surprises from one step.** Opening a screen and going back in one navigation loses nothing and asks nobody. A hidden tab is changed only by `:reset`, or by a step that names one of its screens or tickets. `:back_to` ends on the screen that it names.
-- **No crashes.** `navigate`, `answer` and `set_guard` always end. No call of a navigator or a report can panic, except in the one line that counts screens and questions, which does so after 2^56 of either.
+- **No crashes.** `navigate`, `answer` and `set_guard` always end. Apart from `save`, which is only tested, no call of a navigator or a report can panic, except in the one line that counts screens and questions, which does so after 2^56 of either. An edited save can start a navigator near that count.
+- **Restoring is safe.** With Text destinations and Int results, `restore` always ends, and no text makes it panic. It checks the state on every call, and those checks are proved to be enough: any navigator that it gives keeps the rules above from then on. A navigation that it leaves waiting will do just what its saved steps ask for. The yeses in a save are taken on trust.
+- **Restoring loses nothing.** What any navigator puts in a save is accepted, and gives the same screens, ids, tickets, guards, counts and waiting navigation. Writing that as JSON and reading it back is only tested.
 
 laws.stet states the rules that span a sequence of calls, and harms.stet those under "No surprises".
 
@@ -88,4 +161,6 @@ laws.stet states the rules that span a sequence of calls, and harms.stet those u
 - The proofs are checked for the types that are used here, such as Text destinations with Int results, and not for all types at once.
 - They're about one navigator. They don't cover an id or a ticket from another, or running out of memory.
 
-The messages of a Problem, the defaults of `to`'s options, and the demo are only tested. No rule relies on a check at run time.
+The messages of a Problem, the defaults of `to`'s options, and the demo are only tested. So are the JSON of an id, what a save leaves out, and which RestoreProblem a text gets. Apart from `restore`'s checks, no rule relies on one at run time.
+
+slow/importer.sh adds the package to a new program, and runs this page's examples there.

@@ -9,8 +9,8 @@ import system
 type Page = catalog | product(Text) | account | checkout | address_picker | receipt
 type Reply = address(Text) | paid
 
-Page is Json
-Reply is Json
+Page is Json { is_saved = true }
+Reply is Json { is_saved = true }
 
 type Shop {
   navigator: Navigator<Page, Reply>,

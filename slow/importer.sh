@@ -1,0 +1,58 @@
+#!/bin/sh
+# Uses the package as another program would. `stet add` and an importer's release prove things
+# that the gate doesn't, so run this from the project's top after changing a claim or a signature.
+set -eu
+package=$PWD
+folder=$(mktemp -d)
+trap 'rm -rf "$folder"' EXIT
+stet new "$folder" tool empty > /dev/null
+cd "$folder"
+stet add "$package" local/navstack
+rm -f src/main.tests
+
+# A program that saves nothing needs no JSON, no permission and no `stet accept`.
+cat > src/main.stet <<'END'
+import local/navstack { Navigator, to }
+
+fn main() {
+  var app = Navigator<Duration, Duration>.new([1s])
+  _ = app.navigate([:push(to(2s))])
+  app.set_guard(app.current().id, true)
+  _ = app.navigate([:back])
+  if app.question()?.id is some(question) { _ = app.answer(question, :yes) }
+  Console.print("{app.current().destination}")
+}
+END
+stet release
+test "$(out/main)" = 1s
+
+# A release proves the navigator's claims again, for the types that the program saves.
+cat > src/main.stet <<'END'
+import json { Json }
+import local/navstack { Navigator }
+
+type Page is Json = map(F64) | sign_in(Page)
+
+fn main() {
+  text = Navigator<Page, Page>.new([:sign_in(:map(1.5))]).save()
+  Console.print("{Navigator<Page, Page>.restore(text).current().destination is :sign_in(_)}")
+}
+END
+stet accept
+stet release
+test "$(out/main)" = true
+
+# The README's nth example prints this as its last line.
+example() {
+  awk -v n="$1" '/^```/ { is_inside = /stet/ && ++seen == n; next } is_inside' \
+    "$package/README.md" > "example$1.stet"
+  test "$(stet run "example$1.stet" | tail -n 1)" = "$2"
+}
+
+example 1 "Now on account"
+example 2 "Install on sda"
+
+# The save that the README shows is the one that its example wrote.
+shown=$(awk '/^```/ { is_inside = /json/; next } is_inside' "$package/README.md" | tr -d ' \n')
+tr -d '\\' < progress.json | grep -qF "$shown"
+echo passed
