@@ -1,18 +1,20 @@
 # Notes
 
 ## Open questions
-- **Should a save be refused if its counts are nearly used up?** A navigator panics after 2^56 screens or questions, and only an edited save can start near that. Here it's accepted, unless its waiting navigation wouldn't fit, so a later call can reach that panic. Any lower limit would break rule 7 for a navigator that counted past it.
+None.
 
 ## Rules that must always hold
-1. A navigation happens wholly or not at all. While a guard is deciding, after one says no, and when a step is impossible, every stack and ticket is as it was.
+1. A navigation happens wholly or not at all. While a guard is deciding, after one says no, and when a step is impossible, every stack has the same screens, and every ticket is as it was.
 2. Every ticket is settled exactly once, by the call that removes its screen, with its own result or a cancellation.
 3. A guarded screen is never removed until its guard has said yes to that very navigation.
 4. A late or repeated answer changes nothing.
-5. What a call reports as entered and left is what really happened. Every other screen keeps its destination, ticket and place.
+5. What a call reports as entered and left is what really happened. Every other screen keeps its ticket and place. A screen's destination is the one that it was opened with, or the one that an update last gave it, wherever the package gives that screen.
 6. There is always a screen to show: no tab or flow is ever empty.
 7. Saving and restoring between any two calls changes no later answer, provided the app's own values read back as written.
 8. No text crashes restoring, and any navigator that it gives keeps all of these rules.
 9. A save holds no destination of a screen that has left, no result that was delivered, and nothing that a refused navigation carried.
+10. An update changes the named screen's destination, and no other screen, id, ticket or guard.
+11. An update that fails changes nothing.
 
 ## Other rules
 - Only removal asks a guard. Covering a screen, or hiding its tab, asks nothing.
@@ -29,6 +31,8 @@
 - A held navigation goes by the guards as they are at each answer. A question that has been asked needs its answer even if that guard is turned off.
 - A yes stands for the rest of its navigation, unless that guard is turned off and on again. Then the screen is asked again.
 - An empty list of steps is a navigation that's done at once, and changes nothing.
+- An update works while a navigation waits, and lasts whether that's done or refused. The open question keeps its id, and the yeses stand, even the updated screen's.
+- A screen that a waiting navigation would open isn't open yet, so it can't be updated.
 - Restoring enters, leaves and settles nothing, and saving again gives the same text.
 - A text that can't be restored is refused whole: it isn't a save of these types, or its version is unknown, or its state breaks the rules. The version is judged first, whatever the rest holds.
 - A save with a field that this version or the app's types don't have isn't a save of these types.

@@ -137,6 +137,8 @@ A save is a copy, so restoring an older one settles tickets again and gives out 
 
 Give an id or a ticket only to the navigator that it came from, or to one restored from it. Every navigator counts from zero, so another would take it for one of its own, and a late yes could close the wrong screen. To start again, as on signing out, use `:reset` and not a new navigator. A copy is a separate navigator too: it settles its own copy of each ticket, and one that's put back, as for undo, gives out the same ids again.
 
+A navigator panics after 2^56 screens or questions, and only an edited save can start near that. Such a save is accepted, unless its waiting navigation wouldn't fit, so a later call can reach the panic.
+
 A navigation copies the open screens, which took about 2 µs with 50 open and 0.2 ms with 5,000. If a destination is large, keep it in a `Frozen`. An answer, `set_guard`, `:back_to` and `:finish` each search the screens, so answering 5,000 guards in one navigation took 0.1 s in all, and 40,000 took 13 s.
 
 With 10,000 screens open, saving and restoring each took a few milliseconds. Restoring plans a waiting navigation again, which took 0.1 s for one with 10,000 `:finish` steps.
