@@ -10,7 +10,7 @@ must only panic explicitly
 
 import json { Json, RawJson }
 
-part accounting, guards, harms, laws, layout, meaning, plan, restoring, saving, tickets
+part accounting, guards, harms, laws, layout, meaning, plan, restoring, saving, tickets, updating
 
 pub type Status<D: Owned + Copy> =
   // The whole navigation has happened.
