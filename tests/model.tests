@@ -3,7 +3,8 @@
 import navstack { Navigator, Outcome, Problem, QuestionId, Report, Screen, Step, Ticket, to }
 import random
 
-// Each opening gets a new number as its destination, so that the model needs no ids.
+// Each opening gets a new number as its destination. The model knows the screen by that name from
+// then on, so it needs no ids.
 type App = Navigator<Int, u8>
 
 // A screen in a flow has that flow's depth, from 1 up, and no tab.
@@ -99,7 +100,10 @@ type Pair {
   app: App,
   world: World,
   request: Request? = none,
+  // Each screen as it was opened.
   seen: List<Screen<Int>>,
+  // The destination that each name was last given.
+  updates: Map<Int, Int> = Map(),
   questions: List<QuestionId> = [],
   settled: List<Ticket> = [],
   last_name: Int = 1,
@@ -111,6 +115,12 @@ fn Pair.new() -> Pair {
   world.pages =
     [0, 1].map(name => Page { name, tab: name, depth: 0, has_ticket: false, is_guarded: false })
   Pair { app, world, seen: app.tabs().flat_map(stack => stack) }
+}
+
+// How the package should give a screen now.
+fn Pair.shown(self, name: Int) -> Screen<Int> {
+  opened = @seen.first_where(screen => screen.destination == name) else panic("it never entered")
+  Screen { ..opened, destination: @updates.get(name) else name }
 }
 
 fn Pair.predict(self, steps: [Step<Int, u8>]) -> World {
@@ -129,8 +139,8 @@ fn Pair.check_progress(edit self, request: Request, report: Report<Int, u8>) {
   if to_ask.first() is some(page) {
     :waiting(question) = report.status else panic("a guard wasn't asked")
     expect report == Report<Int, u8> { status: :waiting(question) }
-    expect question.screen.destination == page.name and not @questions.has(question.id)
-    expect @seen.has(question.screen) and @app.question() == question
+    expect question.screen == @shown(page.name) and not @questions.has(question.id)
+    expect @app.question() == question
     @questions.push(question.id)
     @request = Request { ..request, asking: page.name }
     return
@@ -139,14 +149,13 @@ fn Pair.check_progress(edit self, request: Request, report: Report<Int, u8>) {
   expect report.status == :done
   expect report.entered.map(screen => (screen.destination, screen.ticket is not none))
     == next.came.map(page => (page.name, page.has_ticket))
-  expect report.left.map(screen => screen.destination) == next.gone.map(gone => gone.page.name)
   expect report.settled.map(settlement => settlement.ticket)
     == report.left.filter_map(screen => screen.ticket)
   expect report.settled.map(settlement => settlement.outcome)
     == next.gone.filter(gone => gone.page.has_ticket).map(gone => gone.outcome)
 
   @seen.extend(report.entered)
-  expect report.left.all(screen => @seen.has(screen))
+  expect report.left == next.gone.map(gone => @shown(gone.page.name))
   expect report.ticket() == report.entered.filter_map(screen => screen.ticket).last()
   for screen in @seen {
     ticket = screen.ticket else continue
@@ -171,22 +180,24 @@ fn Pair.check_state(self) {
 
   @check_stack(@app.stack(), @world.stack())
   expect @app.current() == @app.stack().last()
-  expect @app.question()?.screen.destination == @request?.asking
+  expect @app.question()?.screen == @request?.asking.map(name => @shown(name))
+  expect @app.question()?.id == if @request is none { none } else { @questions.last() }
 
   open = (@app.tabs() + @app.flows()).flat_map(stack => stack)
-  expect open.size == @world.pages.size and open.all(screen => @seen.has(screen))
+  expect open.size == @world.pages.size
   for screen in @seen {
+    is_open = open.any(other => other.id == screen.id)
     expect @seen.count(other => other.id == screen.id) == 1
-    if not open.has(screen) { expect not @app.is_guarded(screen.id) }
+    if not is_open { expect not @app.is_guarded(screen.id) }
     if screen.ticket is some(ticket) {
-      expect @settled.count(other => other == ticket) == if open.has(screen) { 0 } else { 1 }
+      expect @settled.count(other => other == ticket) == if is_open { 0 } else { 1 }
     }
   }
 }
 
 fn Pair.check_stack(self, screens: [Screen<Int>], pages: [Page]) {
-  expect screens.map(screen => (screen.destination, @app.is_guarded(screen.id)))
-    == pages.map(page => (page.name, page.is_guarded))
+  expect screens.map(screen => (screen, @app.is_guarded(screen.id)))
+    == pages.map(page => (@shown(page.name), page.is_guarded))
 }
 
 // A Pick chooses among what has been handed out, counting back from the newest.
@@ -212,6 +223,8 @@ type Call =
   | answer_newest(Bool)
   | answer_any(Pick, Bool)
   | set_guard(Pick, Bool)
+  // The destinations are few, so that screens come to share one.
+  | set_destination(Pick, Few)
   | restart
 
 fn picked<T: Copy>(items: [T], pick: Pick) -> T? {
@@ -295,6 +308,18 @@ fn Pair.set_guard(edit self, pick: Pick, is_guarded: Bool) {
   }
 }
 
+fn Pair.set_destination(edit self, pick: Pick, destination: Int) {
+  screen = picked(@seen, pick) else return
+  if @world.pages.any(page => page.name == screen.destination) {
+    @app.set_destination(screen.id, destination)
+    @updates[screen.destination] = destination
+  } else {
+    before = @app.save()
+    expect @app.set_destination(screen.id, destination) fails :not_open
+    expect @app.save() == before
+  }
+}
+
 // The model is left alone, since saving and restoring must change nothing.
 fn Pair.restart(edit self) {
   text = @app.save()
@@ -309,6 +334,7 @@ fn Pair.call(edit self, call: Call) {
     :answer_newest(is_yes) => @answer(0, is_yes)
     :answer_any(pick, is_yes) => @answer(pick, is_yes)
     :set_guard(pick, is_guarded) => @set_guard(pick, is_guarded)
+    :set_destination(pick, destination) => @set_destination(pick, destination)
     :restart => @restart()
   }
 
@@ -347,6 +373,7 @@ fn random_move(edit rng: random.Rng) -> Move {
 }
 
 fn random_call(edit rng: random.Rng, is_waiting: Bool) -> Call {
+  if rng.below(6) == 0 { return :set_destination(rng.below(6), rng.below(4)) }
   roll = rng.below(10)
   if roll < 4 {
     :set_guard(rng.below(6), rng.below(2) == 0)
@@ -364,13 +391,13 @@ fn random_call(edit rng: random.Rng, is_waiting: Bool) -> Call {
 // Generated lists are too short to turn a guard off and on again between two answers.
 test "it agrees with the model over long sessions" {
   var pair = Pair.new(), rng = random.new(u64(each(0..100)))
-  for _ in 0..200 { pair.call(random_call(edit rng, pair.request is not none)) }
+  for _ in 0..240 { pair.call(random_call(edit rng, pair.request is not none)) }
 }
 
 // The model has no ids, so a twin that's never restored shows that those stay the same too.
 test "a restart after every call changes no answer" {
   var pair = Pair.new(), twin = Pair.new(), rng = random.new(u64(each(100..140)))
-  for _ in 0..200 {
+  for _ in 0..240 {
     call = random_call(edit rng, pair.request is not none)
     pair.call(call)
     pair.call(:restart)
