@@ -4,12 +4,16 @@ part of navstack
 
 // Something that a screen can be recognized by. Screens and tickets obey the same rules, so the
 // claims state them once, for any mark. `exactly` is a screen's id, destination and ticket
-// together.
-type Mark<D: Owned + Copy> = screen(ScreenId) | ticket(Ticket) | exactly(Screen<D>)
+// together, and `id_and_ticket` is as much of that as an update leaves alone.
+type Mark<D: Owned + Copy> =
+  | screen(ScreenId)
+  | ticket(Ticket)
+  | id_and_ticket(ScreenId, Ticket?)
+  | exactly(Screen<D>)
 
 spec fn Mark.number(self) -> Int {
   match self {
-    :screen(id) => id.number
+    :screen(id) | :id_and_ticket(id, _) => id.number
     :ticket(ticket) => ticket.number
     :exactly(screen) => screen.id.number
   }
@@ -19,6 +23,7 @@ spec fn Screen.has(self, mark: Mark<D>) -> Bool {
   match mark {
     :screen(id) => @id == id
     :ticket(ticket) => @ticket == ticket
+    :id_and_ticket(id, ticket) => @id == id and @ticket == ticket
     :exactly(screen) => identical(self, screen)
   }
 }

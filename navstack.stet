@@ -11,6 +11,7 @@ must only panic explicitly
 import json { Json, RawJson }
 
 part accounting, guards, harms, laws, layout, meaning, plan, restoring, saving, tickets, updating
+part proofs/updating
 
 pub type Status<D: Owned + Copy> =
   // The whole navigation has happened.
@@ -78,7 +79,8 @@ Problem is Shown {
 pub type Navigator<D: Owned + Copy, R: Owned + Copy> {
   layout: Layout<D>,
   guarded: Set<ScreenId> = Set(),
-  // The layout can't change while a navigation is held, so its plan never goes stale.
+  // While a navigation is held, only an update changes the layout, and it changes the plan to
+  // match.
   held: Held<D, R>? = none,
   // How many questions have ever been asked, which is also the next one's number.
   asked: Size = 0,
@@ -208,7 +210,7 @@ pub fn Navigator.navigate(edit self, steps: [Step<D, R>]) -> Report<D, R> fails 
   @ask_or_commit(plan_for(@layout, steps), steps, Set())
 }
 
-// Carries out a plan. Nothing else changes the layout.
+// Carries out a plan. Nothing else opens, closes or moves a screen.
 fn Navigator.commit(edit self, take plan: Plan<D, R>) -> Report<D, R> {
   proved require plan.layout.is_whole() and identical(plan.start, @layout) and @held is none
 

@@ -61,7 +61,7 @@ type Plan<D: Owned + Copy, R: Owned + Copy> {
   claim every id in @new_guards {
     id.number < @layout.opened and tally(@entered, :screen(id)) > 0
   }
-  claim every method { identical(@start, old @start) }
+  claim every method except [update] { identical(@start, old @start) }
 
 fn plan_for<D: Owned + Copy, R: Owned + Copy>(layout: Layout<D>, steps: [Step<D, R>]) -> Plan<D, R>
     fails Problem {

@@ -119,6 +119,8 @@ fn checked_ids<D: Owned + Copy>(screens: [Screen<D>], opened: Size) -> Set<Scree
 
     prove tally(screens, :screen(screen.id)) > tally(screens[..done], :screen(screen.id))
     prove tally(screens[..done], :exactly(screen)) <= tally(screens[..done], :screen(screen.id))
+    prove tally(screens[..done], :id_and_ticket(screen.id, screen.ticket))
+      <= tally(screens[..done], :screen(screen.id))
     if screen.id.number >= opened { fail :breaks_rules("an id would be given out again") }
     if not ids.add(screen.id) { fail :breaks_rules("two screens have the same id") }
     ticket = screen.ticket else continue
