@@ -1,5 +1,5 @@
-// What a single step must never do to the user. meaning.stet restates each step, and could share
-// its mistakes, so these are worded from the user's side, by the methods that read the state.
+// What a single step or update must never do to the user. Their definitions could share the code's
+// mistakes, so these are worded from the user's side, by the methods that read the state.
 
 part of navstack
 
@@ -40,4 +40,26 @@ internal fn back_to_arrives(edit app: App, screen: ScreenId) -> Bool {
 
   report = app.navigate([:back_to(screen)]) catch _ { return true }
   report.status is not :done or app.current().id == screen
+}
+
+// An update reaches its own screen, wherever that is. It harms no other screen and no guard, moves
+// the user nowhere, and neither asks a question nor drops one.
+internal fn update_reaches_one_screen(
+  edit app: App,
+  id: ScreenId,
+  destination: Text,
+  place: Place,
+  other: ScreenId,
+) -> Bool {
+  claim result
+
+  before = app
+  app.set_destination(id, destination) catch _ {}
+  expected = screen_at(before, place)
+    .map(screen => if screen.id == id { Screen { ..screen, destination } } else { screen })
+  screen_at(app, place) == expected
+    and app.is_guarded(other) == before.is_guarded(other)
+    and app.current().id == before.current().id
+    and app.selected_tab() == before.selected_tab()
+    and app.question()?.id == before.question()?.id
 }

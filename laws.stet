@@ -5,7 +5,11 @@ part of navstack
 
 type App = Navigator<Text, Int>
 
-type Call = navigate(List<Step<Text, Int>>) | answer(QuestionId, Answer) | set_guard(ScreenId, Bool)
+type Call =
+  | navigate(List<Step<Text, Int>>)
+  | answer(QuestionId, Answer)
+  | set_guard(ScreenId, Bool)
+  | set_destination(ScreenId, Text)
 
 // Returns none if the call fails, or is of a kind that has no report.
 inline fn report_of(edit app: App, call: Call) -> Report<Text, Int>? {
@@ -14,6 +18,10 @@ inline fn report_of(edit app: App, call: Call) -> Report<Text, Int>? {
     :answer(question, answer) => app.answer(question, answer)
     :set_guard(screen, is_guarded) => {
       app.set_guard(screen, is_guarded) catch _ {}
+      none
+    }
+    :set_destination(screen, destination) => {
+      app.set_destination(screen, destination) catch _ {}
       none
     }
   }
@@ -29,6 +37,7 @@ spec fn holders(app: App, ticket: Ticket) -> Int {
 
 // A navigation that's accepted changes nothing while it waits, or if it's refused. If it's done,
 // then whatever calls came between, it has done all that its steps asked for, and nothing else.
+// The updates among those calls count as if they had come before it.
 internal fn navigation_is_whole(
   edit app: App,
   steps: [Step<Text, Int>],
@@ -36,10 +45,11 @@ internal fn navigation_is_whole(
 ) -> ProofOnly<Bool> {
   claim result
 
-  spec before = app.layout
+  spec var before = app.layout
   var report = app.navigate(steps) catch _ { return proof_only(identical(app.layout, before)) }
-  spec course = after_steps(before.course(), steps)
+  spec var course = after_steps(before.course(), steps)
   for call in calls {
+    invariant after_steps(before.course(), steps) returns end and identical(end, course)
     invariant match report.status {
       :done => has_followed(app, report, course, steps)
       :waiting(_) => identical(app.layout, before)
@@ -51,13 +61,31 @@ internal fn navigation_is_whole(
     }
 
     if report.status is not :waiting(_) { break }
+    if call is :set_destination(id, destination) {
+      proof update_of_closed_screen(before, id, destination)
+      prove if before.tally(:screen(id)) > 0 {
+        after_steps(before.updated(id, destination).course(), steps) returns end
+          and identical(end, course.updated(id, destination))
+      } by {
+        steps_ignore_update(before.course(), steps, id, destination)
+      }
+
+      spec course = if before.tally(:screen(id)) > 0 {
+        course.updated(id, destination)
+      } else {
+        course
+      }
+
+      spec before = before.updated(id, destination)
+    }
+
     next = report_of(edit app, call) else continue
     if next.status is not :ignored { report = next }
   }
 
   proof_only(
     if report.status is :done {
-      has_followed(app, report, course, steps)
+      has_followed(app, report, after_steps(before.course(), steps), steps)
     } else {
       identical(app.layout, before)
     }
@@ -158,12 +186,12 @@ fn screen_at(app: App, place: Place) -> Screen<Text>? {
   (try stacks.get(place.stack)).get(place.height)
 }
 
-// A screen keeps its destination, ticket and place until a report says that it left. The screen in
-// that report is the very one that was open.
+// A screen keeps its ticket and place until a report says that it left, and its destination too,
+// unless an update names it. The screen in that report is the very one that was open.
 internal fn screen_stays_until_it_leaves(edit app: App, calls: [Call], place: Place) -> Bool {
   claim result
 
-  screen = screen_at(app, place) else return true
+  var screen = screen_at(app, place) else return true
   for call in calls {
     invariant screen_at(app, place) == screen
 
@@ -171,6 +199,10 @@ internal fn screen_stays_until_it_leaves(edit app: App, calls: [Call], place: Pl
     spec stack = if place.is_in_flow { before.tab_count + place.stack } else { place.stack }
     prove before.has_at(stack, place.height, screen)
     proof is_counted(before, stack, place.height, :screen(screen.id))
+    if call is :set_destination(id, destination) and id == screen.id {
+      screen.destination = destination
+    }
+
     report = report_of(edit app, call) else continue
 
     // Its id can't enter again, so that id is now either open or in `left`, and only once.

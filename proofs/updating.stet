@@ -55,6 +55,10 @@ proof fn update_repeats_nothing<D: Owned + Copy>(layout: Layout<D>, id: ScreenId
   }
 }
 
+proof fn update_of_closed_screen<D: Owned + Copy>(layout: Layout<D>, id: ScreenId, destination: D) {
+  claim if layout.tally(:screen(id)) == 0 { identical(layout.updated(id, destination), layout) }
+}
+
 proof fn update_keeps_screen<D: Owned + Copy>(
   screens: [Screen<D>],
   screen: Screen<D>,
