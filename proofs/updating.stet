@@ -17,6 +17,7 @@ spec fn Mark.before_update(self, id: ScreenId, destination: D) -> Mark<D>? {
   }
 }
 
+// Each count after an update is a count from before it, so the rules about every mark carry over.
 proof fn tally_after_update<D: Owned + Copy>(
   screens: [Screen<D>],
   id: ScreenId,
@@ -50,8 +51,6 @@ proof fn update_repeats_nothing<D: Owned + Copy>(layout: Layout<D>, id: ScreenId
     layout.updated(id, destination).tally(mark) <= if mark.number() < layout.opened { 1 } else { 0 }
   } by {
     layout_tally_after_update(layout, id, destination, mark)
-    spec was = mark.before_update(id, destination) else mark
-    prove layout.tally(was) <= if was.number() < layout.opened { 1 } else { 0 }
   }
 }
 
@@ -106,11 +105,6 @@ proof fn update_is_accounted_for<D: Owned + Copy, R: Owned + Copy>(
   } by {
     layout_tally_after_update(after, id, destination, mark)
     layout_tally_after_update(before, id, destination, mark)
-    tally_after_update(left, id, destination, mark)
-    spec was = mark.before_update(id, destination) else mark
-    prove after.tally(was) == before.tally(was) + tally(entered, was) - tally(left, was)
-    prove was.number() == mark.number()
-    prove tally(entered, was) == tally(entered, mark)
   }
 
   update_keeps_tickets(left, id, destination)
@@ -118,11 +112,10 @@ proof fn update_is_accounted_for<D: Owned + Copy, R: Owned + Copy>(
     if tally(left, :exactly(screen)) > 0 {
       tally(updated(left, id, destination), :exactly(screen.updated(id, destination))) > 0
     }
-  } by {
-    update_keeps_screen(left, screen, id, destination)
   }
 }
 
+// Updating a held plan gives what planning its steps again would.
 proof fn plan_survives_update<D: Owned + Copy, R: Owned + Copy>(
   layout: Layout<D>,
   steps: [Step<D, R>],
@@ -142,7 +135,6 @@ proof fn plan_survives_update<D: Owned + Copy, R: Owned + Copy>(
     layout.updated(id, destination).course(),
     layout.course().updated(id, destination),
   )
-  prove identical(after.course(), before.course().updated(id, destination))
 }
 
 // Updating a screen and then taking some steps is the same as taking them and then updating it.
@@ -195,6 +187,8 @@ proof fn step_ignores_update<D: Owned + Copy, R: Owned + Copy>(
   }
 }
 
+// The same goes for each piece that meaning.stet builds a step from.
+
 proof fn cut_ignores_update<D: Owned + Copy>(
   now: Course<D>,
   stack: Int,
@@ -228,11 +222,6 @@ proof fn first_stacks_ignores_update<D: Owned + Copy>(
     prove identical(
       now.updated(id, destination).stacks[count..],
       now.stacks[count..].map(stack => updated(stack, id, destination)),
-    )
-    spec gone = now.stacks[count..].flat_map(screens => screens)
-    prove identical(
-      updated(gone.reversed(), id, destination),
-      updated(gone, id, destination).reversed(),
     )
   }
 }
