@@ -40,6 +40,7 @@ Pass every report, from `navigate` and from `answer`, to one function of yours, 
 | `navigate(steps)` | Takes the steps in order, as one navigation, and returns a Report. If a step is impossible, or another navigation is waiting, it fails with a Problem and changes nothing. |
 | `answer(question_id, :yes)` or `:no` | Answers a guard, and returns a Report. |
 | `set_guard(screen_id, is_guarded)` | Turns an open screen's guard on or off. |
+| `set_destination(screen_id, destination)` | Updates an open screen's destination in place, or fails with `:not_open` and changes nothing. |
 | `current()`, `stack()`, `tabs()`, `flows()`, `selected_tab()`, `question()`, `is_guarded(screen_id)` | Read the state, to draw it. |
 | `save()` | Returns the whole state as JSON text. |
 | `Navigator<D, R>.restore(text)` | Returns the navigator that was saved, or fails with a RestoreProblem. |
@@ -61,6 +62,20 @@ A Report has the lists `entered`, `left` and `settled`, which are empty unless i
 | `:reset(roots)` | Closes everything and starts again, as on signing out. | `:no_tabs` |
 
 A screen that's removed in any way but by `:finish` with its own ticket has that ticket canceled.
+
+## Updating a screen
+Use `set_destination` when it's still the same screen and what it shows has changed, as when a search gets new words or a draft gets its number. Use `:replace` when the user leaves one screen for another.
+
+| | `set_destination(id, d)` | `:replace(to(d))` |
+|-|-|-|
+| Works on | Any open screen, even a covered or hidden one | The current screen |
+| Its id, ticket and guard | Are kept, and nobody is asked | Leave with it, so its guard is asked and its ticket is canceled |
+| Report | None, since it isn't a step | One screen leaves, and one enters |
+| While a navigation waits | Takes effect at once | Fails with `:busy` |
+
+From then on, the new destination is in the stacks, in `question()`, in a report's `left` and in a save. A screen or a question that you were given earlier is a copy, so compare screens by their ids.
+
+An update doesn't take back a yes. If it brings new work to a screen that has agreed to leave, turn that guard off and on, and the screen is asked again.
 
 ## Guards
 - A guard is asked when its screen would be removed, even by `:finish`, and not when it's covered or its tab is hidden. To finish without asking the user, answer yes yourself when the question is about that screen. Don't turn its guard off for that, since it would stay off if the navigation failed or another guard said no.
@@ -139,24 +154,25 @@ Give an id or a ticket only to the navigator that it came from, or to one restor
 
 A navigator panics after 2^56 screens or questions, and only an edited save can start near that. Such a save is accepted, unless its waiting navigation wouldn't fit, so a later call can reach the panic.
 
-A navigation copies the open screens, which took about 2 µs with 50 open and 0.2 ms with 5,000. If a destination is large, keep it in a `Frozen`. An answer, `set_guard`, `:back_to` and `:finish` each search the screens, so answering 5,000 guards in one navigation took 0.1 s in all, and 40,000 took 13 s.
+A navigation copies the open screens, which took about 2 µs with 50 open and 0.2 ms with 5,000. If a destination is large, keep it in a `Frozen`. An answer, `set_guard`, `:back_to` and `:finish` each search the screens, so answering 5,000 guards in one navigation took 0.1 s in all, and 40,000 took 13 s. `set_destination` visits every open screen, which took up to 0.1 ms with 10,000 open and a navigation waiting.
 
 With 10,000 screens open, saving and restoring each took a few milliseconds. Restoring plans a waiting navigation again, which took 0.1 s for one with 10,000 `:finish` steps.
 
 ## What's proved
-- **Whole or not at all.** A navigation that fails, waits or is refused leaves every stack and ticket as it was. One that's done has opened and closed just what its steps asked for, in order, whatever calls came while it waited.
-- **Possible steps are accepted.** Unless another is waiting, a navigation fails only if a step is impossible, and then with the first such step's problem. `set_guard` fails only for a screen that isn't open.
+- **Whole or not at all.** A navigation that fails, waits or is refused leaves every stack and ticket as it was. One that's done has opened and closed just what its steps asked for, in order, whatever calls came while it waited. An update that came meanwhile lasts either way, as if it had come first.
+- **Possible steps are accepted.** Unless another is waiting, a navigation fails only if a step is impossible, and then with the first such step's problem. `set_guard` and `set_destination` fail only for a screen that isn't open.
 - **Tickets.** A screen gets a ticket exactly if it was opened with `wants_result`. A ticket is issued once, and from then on is either on one open screen or has been settled once, by the call that removed that screen. The results delivered are exactly those that the `:finish` steps gave, each to the ticket that it named.
 - **Guards.** A screen starts with a guard exactly if it was opened with `is_guarded`, and only `set_guard` changes that while it's open. While its guard is on, a screen is removed only if it said yes during that same navigation. Each question is about the first guarded screen that would leave and has yet to agree.
 - **Answers.** A late or repeated answer changes nothing.
-- **Reports.** The screens in `entered` and `left` are the whole difference between before and after, and no id is used twice. A screen keeps its destination, its ticket and its place until it's in `left`, and the one there is the very one that was open. `ticket()` gives the last ticket that the call issued, and `outcome()` gives what `settled` holds for a ticket.
+- **Updates.** `set_destination` gives the named screen its new destination, wherever that screen is, and changes no other screen, id, ticket or guard. A waiting navigation keeps its steps, its question's id and its yeses, and its question shows the screen as it now is. An update that fails changes nothing.
+- **Reports.** The screens in `entered` and `left` are the whole difference between before and after that call, and no id is used twice. A screen keeps its ticket and its place until it's in `left`, and its destination too, unless an update names it. The one in `left` is the very one that was open, as it was last updated. `ticket()` gives the last ticket that the call issued, and `outcome()` gives what `settled` holds for a ticket.
 - **There's always a screen.** No tab or flow is ever empty, and `current()` is the top of the last flow, or else of the selected tab.
-- **No surprises from one step.** Opening a screen and going back in one navigation loses nothing and asks nobody. A hidden tab is changed only by `:reset`, or by a step that names one of its screens or tickets. `:back_to` ends on the screen that it names.
-- **No crashes.** `navigate`, `answer` and `set_guard` always end. Apart from `save`, which is only tested, no call of a navigator or a report can panic, except in the one line that counts screens and questions, which does so after 2^56 of either. An edited save can start a navigator near that count.
+- **No surprises from one step.** Opening a screen and going back in one navigation loses nothing and asks nobody. No step changes a hidden tab but `:reset`, or one that names one of its screens or tickets. `:back_to` ends on the screen that it names.
+- **No crashes.** `navigate`, `answer`, `set_guard` and `set_destination` always end. Apart from `save`, which is only tested, no call of a navigator or a report can panic, except in the one line that counts screens and questions, which does so after 2^56 of either. An edited save can start a navigator near that count.
 - **Restoring is safe.** With Text destinations and Int results, `restore` always ends, and no text makes it panic. It checks the state on every call, and those checks are proved to be enough: any navigator that it gives keeps the rules above from then on. A navigation that it leaves waiting will do just what its saved steps ask for. The yeses in a save are taken on trust.
 - **Restoring loses nothing.** What any navigator puts in a save is accepted, and gives the same screens, ids, tickets, guards, counts and waiting navigation. Writing that as JSON and reading it back is only tested.
 
-laws.stet states the rules that span a sequence of calls, and harms.stet those under "No surprises".
+laws.stet states the rules that span a sequence of calls, and harms.stet those under "No surprises", and what an update must leave alone.
 
 ### Where the proofs stop
 - What a step "asks for", and when it's impossible, is defined in meaning.stet. The code is proved to match that file. That the file matches the table above is only tested, by examples and against a slow model that was written separately.

@@ -19,12 +19,13 @@ fn main() {
   _ = app.navigate([:push(to(2s))])
   app.set_guard(app.current().id, true)
   _ = app.navigate([:back])
+  app.set_destination(app.stack()[0].id, 3s)
   if app.question()?.id is some(question) { _ = app.answer(question, :yes) }
   Console.print("{app.current().destination}")
 }
 END
 stet release
-test "$(out/main)" = 1s
+test "$(out/main)" = 3s
 
 # A release proves the navigator's claims again, for the types that the program saves.
 cat > src/main.stet <<'END'
@@ -34,7 +35,9 @@ import local/navstack { Navigator }
 type Page is Json = map(F64) | sign_in(Page)
 
 fn main() {
-  text = Navigator<Page, Page>.new([:sign_in(:map(1.5))]).save()
+  var app = Navigator<Page, Page>.new([:map(0.5)])
+  app.set_destination(app.current().id, :sign_in(:map(1.5)))
+  text = app.save()
   Console.print("{Navigator<Page, Page>.restore(text).current().destination is :sign_in(_)}")
 }
 END
