@@ -27,6 +27,21 @@ END
 stet release
 test "$(out/main)" = 3s
 
+# Nor does an update need `==`, which a Path doesn't have.
+cat > src/main.stet <<'END'
+import local/navstack { Navigator }
+
+type Page { file: Path }
+
+fn main() {
+  var app = Navigator<Page, Int>.new([Page { file: "draft.txt" }])
+  app.set_destination(app.current().id, Page { file: "invoice.txt" })
+  Console.print("{app.current().destination.file}")
+}
+END
+stet release
+test "$(out/main)" = invoice.txt
+
 # A release proves the navigator's claims again, for the types that the program saves.
 cat > src/main.stet <<'END'
 import json { Json }

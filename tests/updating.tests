@@ -119,14 +119,11 @@ test "a screen that a waiting navigation would open can't be updated yet" {
   expect app.current().id == sent
 }
 
-// A stored function has no `==` and no JSON.
-type Page { title: fn(Int) -> Text }
-
-fn draft(number: Int) -> Text { "draft {number}" }
-fn invoice(number: Int) -> Text { "invoice {number}" }
+// A Path has no `==`, and this type doesn't say that it's Json.
+type Page { file: Path }
 
 test "a destination needn't be comparable, or JSON" {
-  var app = Navigator<Page, Int>.new([Page { title: draft }])
-  app.set_destination(app.current().id, Page { title: invoice })
-  expect app.current().destination.title(7) == "invoice 7"
+  var app = Navigator<Page, Int>.new([Page { file: "draft.txt" }])
+  app.set_destination(app.current().id, Page { file: "invoice.txt" })
+  expect "{app.current().destination.file}" == "invoice.txt"
 }
