@@ -161,26 +161,28 @@ A navigation copies the open screens, which took about 2 µs with 50 open and 0.
 With 10,000 screens open, saving and restoring each took a few milliseconds. Restoring plans a waiting navigation again, which took 0.1 s for one with 10,000 `:finish` steps.
 
 ## What's proved
-- **Whole or not at all.** A navigation that fails, waits or is refused leaves every stack and ticket as it was. One that's done has opened and closed just what its steps asked for, in order, whatever calls came while it waited. An update that came meanwhile lasts either way, as if it had come first.
+- **Whole or not at all.** A navigation that fails, waits or is refused leaves every stack and ticket as it was. One that's done has opened and closed just what its steps asked for, in order, whatever calls came while it waited.
 - **Possible steps are accepted.** Unless another is waiting, a navigation fails only if a step is impossible, and then with the first such step's problem. `set_guard` and `set_destination` fail only for a screen that isn't open.
 - **Tickets.** A screen gets a ticket exactly if it was opened with `wants_result`. A ticket is issued once, and from then on is either on one open screen or has been settled once, by the call that removed that screen. The results delivered are exactly those that the `:finish` steps gave, each to the ticket that it named.
-- **Guards.** A screen starts with a guard exactly if it was opened with `is_guarded`, and only `set_guard` changes that while it's open. While its guard is on, a screen is removed only if it said yes during that same navigation. Each question is about the first guarded screen that would leave and has yet to agree.
+- **Guards.** A screen starts with a guard exactly if it was opened with `is_guarded`, and only `set_guard` changes that while it's open. While its guard is on, a screen is removed only if it said yes during that same navigation. Each new question is about the first guarded screen that would leave and has yet to agree. A screen that one navigation both opens and closes is never asked, even with `is_guarded`.
 - **Answers.** A late or repeated answer changes nothing.
-- **Updates.** `set_destination` gives the named screen its new destination, wherever that screen is, and changes no other screen, id, ticket or guard. A waiting navigation keeps its steps, its question's id and its yeses, and its question shows the screen as it now is. An update that fails changes nothing.
-- **Reports.** The screens in `entered` and `left` are the whole difference between before and after that call, and no id is used twice. A screen keeps its ticket and its place until it's in `left`, and its destination too, unless an update names it. The one in `left` is the very one that was open, as it was last updated. `ticket()` gives the last ticket that the call issued, and `outcome()` gives what `settled` holds for a ticket.
+- **Updates.** `set_destination` gives the named screen its new destination, wherever that screen is, and changes no other screen, id, ticket or guard. An update that fails changes nothing.
+- **Updates while a navigation waits.** The navigation keeps its steps, its question's id and its yeses, and its question shows the screen as it now is. The update lasts whether the navigation is then done or refused.
+- **Reports.** The screens in `entered` and `left` are exactly those that the call opened and closed, and no id is used twice. A screen keeps its ticket and its place until it's in `left`, and only an update changes its destination. In `left`, it has its latest destination. `ticket()` gives the last ticket that the call issued, and `outcome()` gives what `settled` holds for a ticket.
 - **There's always a screen.** No tab or flow is ever empty, and `current()` is the top of the last flow, or else of the selected tab.
-- **No surprises from one step.** Opening a screen and going back in one navigation loses nothing and asks nobody. No step changes a hidden tab but `:reset`, or one that names one of its screens or tickets. `:back_to` ends on the screen that it names.
-- **No crashes.** `navigate`, `answer`, `set_guard` and `set_destination` always end. Apart from `save`, which is only tested, no call of a navigator or a report can panic, except in the one line that counts screens and questions, which does so after 2^56 of either. An edited save can start a navigator near that count.
-- **Restoring is safe.** With Text destinations and Int results, `restore` always ends, and no text makes it panic. It checks the state on every call, and those checks are proved to be enough: any navigator that it gives keeps the rules above from then on. A navigation that it leaves waiting will do just what its saved steps ask for. The yeses in a save are taken on trust.
-- **Restoring loses nothing.** What any navigator puts in a save is accepted, and gives the same screens, ids, tickets, guards, counts and waiting navigation. Writing that as JSON and reading it back is only tested.
+- **No surprises from one step.** A `:push` or `:present` followed by `:back` in one navigation loses nothing and asks nobody. A step changes a hidden tab only if it's `:reset`, or names one of that tab's screens or tickets. `:back_to` ends on the screen that it names.
+- **No crashes.** `navigate`, `answer`, `set_guard` and `set_destination` always end. Those calls, `new`, and the calls that read a navigator or a report never panic, except at the limit of 2^56 screens or questions.
+- **Restoring is safe.** `restore` checks the state on every call, and those checks are proved to be enough: any navigator that it gives keeps the rules above from then on. A navigation that it leaves waiting will do just what its saved steps ask for. It takes the save's word for which screens have said yes, and whose turn it is to be asked. With Text destinations and Int results, `restore` always ends, and no text makes it panic.
+- **Restoring loses nothing, if the text reads back as it was written.** The state that any navigator saves passes those checks, and gives the same screens, ids, tickets, guards, counts and waiting navigation.
 
-laws.stet states the rules that span a sequence of calls, and harms.stet those under "No surprises", and what an update must leave alone.
+laws.stet states the rules that span a sequence of calls. harms.stet states those under "No surprises", and what an update must leave alone.
 
 ### Where the proofs stop
-- What a step "asks for", and when it's impossible, is defined in meaning.stet. The code is proved to match that file. That the file matches the table above is only tested, by examples and against a slow model that was written separately.
-- The proofs are checked for the types that are used here, such as Text destinations with Int results, and not for all types at once.
-- They're about one navigator. They don't cover an id or a ticket from another, or running out of memory.
+- What a step "asks for", and when it's impossible, is defined in meaning.stet. The code is proved to match that file. That the file matches the table of steps is only tested, by examples and against a slow model that was written separately.
+- A save's text is only tested: that `save` writes it without a panic, that `restore` accepts its version and reads it back the same, and that it leaves out old destinations, delivered results and refused navigations.
+- The proofs are checked for the types that are used here, such as Text destinations with Int results, and not for all types at once. They don't cover reading or writing your own types as JSON.
+- They're about one navigator. They don't cover an id or a ticket from another, or one that was given out after the save that you restored (see Limits). Nor do they cover running out of memory.
 
-The messages of a Problem, the defaults of `to`'s options, and the demo are only tested. So are the JSON of an id, what a save leaves out, and which RestoreProblem a text gets. Apart from `restore`'s checks, no rule relies on one at run time.
+The messages of a Problem, the defaults of `to`'s options, and the demo are only tested. So are the JSON of an id, and which RestoreProblem a text gets. Apart from `restore`'s checks, no rule relies on a check at run time.
 
 slow/importer.sh adds the package to a new program, and runs this page's examples there.
