@@ -87,3 +87,22 @@ END
 for caller in python js wasm c; do
   stet release wizard.stet --lib $caller -o dist/$caller
 done
+
+start command tool empty
+rm -f src/main.tests
+cat > src/main.stet <<'END'
+import local/navstack { Navigator, to }
+
+type Page { f: fn(Int) -> Int }
+
+fn same(n: Int) -> Int { n }
+fn double(n: Int) -> Int { n * 2 }
+
+fn main() {
+  var app = Navigator<Page, Int>.new([Page { f: same }])
+  _ = app.navigate([:push(to(Page { f: double }))])
+  Console.print("{app.current().destination.f(4)}")
+}
+END
+stet release
+test "$(out/main)" = 8
