@@ -15,6 +15,7 @@ None.
 9. A save holds no destination of a screen that has left, no result that was delivered, and nothing that a refused navigation carried.
 10. An update changes the named screen's destination, and no other screen, id, ticket or guard.
 11. An update that fails changes nothing.
+12. A command, a server, a web page or a library that uses the package can be released.
 
 ## Other rules
 - Only removal asks a guard. Covering a screen, or hiding its tab, asks nothing.

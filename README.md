@@ -154,8 +154,6 @@ Give an id or a ticket only to the navigator that it came from, or to one restor
 
 A navigator panics after 2^56 screens or questions, and only an edited save can start near that. Such a save is accepted, unless its waiting navigation wouldn't fit, so a later call can reach the panic.
 
-A program whose destinations hold a stored function runs, but `stet release` refuses it, since it can't prove this package's claims for that type. Keep a case that names the function instead.
-
 A navigation copies the open screens, which took about 2 µs with 50 open and 0.2 ms with 5,000. If a destination is large, keep it in a `Frozen`. An answer, `set_guard`, `:back_to` and `:finish` each search the screens, so answering 5,000 guards in one navigation took 0.1 s in all, and 40,000 took 13 s. `set_destination` visits every open screen, which took up to 0.1 ms with 10,000 open and a navigation waiting.
 
 With 10,000 screens open, saving and restoring each took a few milliseconds. Restoring plans a waiting navigation again, which took 0.1 s for one with 10,000 `:finish` steps.
@@ -185,4 +183,4 @@ laws.stet states the rules that span a sequence of calls. harms.stet states thos
 
 The messages of a Problem, the defaults of `to`'s options, and the demo are only tested. So are the JSON of an id, and which RestoreProblem a text gets. Apart from `restore`'s checks, no rule relies on a check at run time.
 
-slow/importer.sh adds the package to a new program, and runs this page's examples there.
+That a program which uses the package can be released is only tested. test/releases.sh releases two web pages, a command, and a public library for Python, JavaScript, Wasm and C. slow/importer.sh adds the package to a new program, and runs this page's examples there.

@@ -43,6 +43,10 @@ fn Layout.front(self) -> Size {
   if @has_flow() { @stacks.size - 1 } else { @selected_tab }
 }
 
+fn Layout.stack(self, stack: Size) -> edit List<Screen<D>> {
+  @stacks.get(stack) else panic("only a tab or an open flow is looked up")
+}
+
 fn Layout.find(self, matches: fn(Screen<D>) -> Bool) -> Position? {
   claim if result is some(at) {
     at.stack < @stacks.size

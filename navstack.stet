@@ -6,6 +6,8 @@
 
 pub module
 
+// An importer's release checks this too, and may not use the claims. So where only a claim shows
+// that an index is in range, the code says `else panic`, and `claim never panics` rules that out.
 must only panic explicitly
 
 import json { Json, RawJson }
@@ -105,8 +107,8 @@ pub type Navigator<D: Owned + Copy, R: Owned + Copy> {
       and not held.agreed.has(held.question.screen.id)
   }
 
-  // This holds from `new` or `restore` on. It isn't a claim on every value, since each importer's
-  // release has to prove those again, and can't prove this one.
+  // This holds from `new` or `restore` on. It isn't a claim on every value, since an importer that
+  // relies on those has to prove them again, and can't prove this one.
   claim every pub method {
     if (old self).has_steps_of_plan() { @has_steps_of_plan() }
   }
@@ -141,8 +143,7 @@ pub fn Navigator.current(self) -> read Screen<D> {
   claim never panics
   claim identical(result, @stack().last())
 
-  stack = @stack()
-  stack[stack.size - 1]
+  @stack().last() else panic("no tab or flow is empty")
 }
 
 // The stack that the current screen is on top of, from the bottom up.
@@ -150,7 +151,7 @@ pub fn Navigator.stack(self) -> [Screen<D>] {
   claim never panics
   claim identical(result, @flows().last() else @tabs()[@selected_tab()])
 
-  @layout.stacks[@layout.front()]
+  @layout.stack(@layout.front())
 }
 
 // Each tab's stack, from the bottom up.
@@ -159,7 +160,7 @@ pub fn Navigator.tabs(self) -> [List<Screen<D>>] {
   claim result.size == @layout.tab_count and identical(result + @flows(), @layout.stacks)
   claim every stack in result { stack.size > 0 }
 
-  @layout.stacks[..@layout.tab_count]
+  @layout.stacks.slice(0, @layout.tab_count) else panic("each tab has a stack")
 }
 
 // Each modal flow's stack. The first is just above the selected tab, and the user is on the last.
@@ -167,7 +168,7 @@ pub fn Navigator.flows(self) -> [List<Screen<D>>] {
   claim never panics
   claim every stack in result { stack.size > 0 }
 
-  @layout.stacks[@layout.tab_count..]
+  @layout.stacks.slice(@layout.tab_count, @layout.stacks.size) else panic("each tab has a stack")
 }
 
 // The selected tab's position in `tabs()`.

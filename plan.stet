@@ -127,7 +127,10 @@ fn Plan.apply(edit self, step: Step<D, R>) fails Problem {
       @close_top(front, :canceled)
       @open(front, opening)
     }
-    :back => @close(front, @layout.stacks[front].size - 1, :canceled)
+    :back => {
+      top = Size.of(@layout.stack(front).size - 1) else panic("no tab or flow is empty")
+      @close(front, top, :canceled)
+    }
     :back_to(id) => {
       Position { stack, height } = @layout.find(screen => screen.id == id) else fail :not_open
       if stack < @layout.tab_count { @layout.selected_tab = stack }
@@ -206,9 +209,8 @@ fn Plan.close(edit self, stack: Size, height: Size, take outcome: Outcome<R>) fa
 
 // Closes whatever covers a screen. Flows cover the selected tab, and none of the others.
 fn Plan.uncover(edit self, stack: Size, height: Size) {
+  require stack < @layout.stacks.size and height < @layout.stacks[stack].size
   proved require @layout.is_whole()
-    and stack < @layout.stacks.size
-    and height < @layout.stacks[stack].size
 
   claim @only_canceled(old self)
   claim @layout.is_whole() and @layout.tab_count == old @layout.tab_count
@@ -255,7 +257,7 @@ fn Plan.shorten(edit self, stack: Size, size: Size) {
   claim @has_stacks(stacks.with_item_at(stack, stacks[stack][..size]), old self)
   claim identical(@course(), (old self).course().cut(stack, size))
 
-  for height in reverse size..@layout.stacks[stack].size {
+  for height in reverse size..@layout.stack(stack).size {
     invariant identical(@course(), (old self).course().cut(stack, height))
 
     @close_top(stack, :canceled)
@@ -274,14 +276,14 @@ fn Plan.open(edit self, stack: Size, opening: Opening<D>) {
   @layout.opened = next_number(@layout.opened)
   if opening.is_guarded { @new_guards.push(id) }
   @entered.push(screen)
-  @layout.stacks[stack].push(screen)
+  @layout.stack(stack).push(screen)
 }
 
 // Every screen leaves through here, which is what settles its ticket.
 fn Plan.close_top(edit self, stack: Size, take outcome: Outcome<R>) {
   proved require stack < @layout.stacks.size and @layout.stacks[stack].size > 0
 
-  screen = @layout.stacks[stack].pop() else panic("only a stack with a screen is closed")
+  screen = @layout.stack(stack).pop() else panic("only a stack with a screen is closed")
   if screen.ticket is some(ticket) { @settled.push(Settlement { ticket, outcome }) }
   @left.push(screen)
 }

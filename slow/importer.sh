@@ -42,7 +42,7 @@ END
 stet release
 test "$(out/main)" = invoice.txt
 
-# A release proves the navigator's claims again, for the types that the program saves.
+# A program can save types that hold floats, or that are recursive.
 cat > src/main.stet <<'END'
 import json { Json }
 import local/navstack { Navigator }
