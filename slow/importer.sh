@@ -42,6 +42,30 @@ END
 stet release
 test "$(out/main)" = invoice.txt
 
+# These indexes rest on the package's claims, so the release proves those for a stored function.
+cat > src/main.stet <<'END'
+must only panic explicitly
+
+import local/navstack { Navigator, to }
+
+type Page { f: fn(Int) -> Int }
+
+fn same(n: Int) -> Int { n }
+fn half(n: Int) -> Int { n / 2 }
+
+fn main() {
+  var app = Navigator<Page, Int>.new([Page { f: same }])
+  _ = app.navigate([:push(to(Page { f: same }))])
+  app.set_guard(app.current().id, true)
+  _ = app.navigate([:back])
+  app.set_destination(app.stack()[0].id, Page { f: half })
+  if app.question()?.id is some(question) { _ = app.answer(question, :yes) }
+  Console.print("{app.tabs()[app.selected_tab()][0].destination.f(4)}")
+}
+END
+stet release
+test "$(out/main)" = 2
+
 # A program can save types that hold floats, or that are recursive.
 cat > src/main.stet <<'END'
 import json { Json }
