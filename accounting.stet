@@ -130,10 +130,13 @@ spec fn plain_opening<D: Owned + Copy>(destination: D) -> Opening<D> {
 }
 
 // What a plan really opens, going by the tickets and guards that it gives out.
-spec fn Plan.openings(self) -> [Opening<D>] {
-  @entered.map(screen => Opening {
-    destination: screen.destination,
-    wants_result: screen.ticket is not none,
-    is_guarded: @new_guards.has(screen.id),
-  })
+spec fn Plan.openings(self) -> [Opening<D>] { @entered.map(screen => screen.opening(@new_guards)) }
+
+// If this were written in the closure above, `map` couldn't be proved for a stored function.
+spec fn Screen.opening(self, guards: [ScreenId]) -> Opening<D> {
+  Opening {
+    destination: @destination,
+    wants_result: @ticket is not none,
+    is_guarded: guards.has(@id),
+  }
 }

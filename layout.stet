@@ -69,9 +69,17 @@ spec fn Layout.is_whole(self) -> Bool {
   @selected_tab < @tab_count <= @stacks.size and every stack in @stacks { stack.size > 0 }
 }
 
-// Whether there's a stack for each root, with just that screen on it, which has no ticket.
+// Whether there's a stack for each root, with just that screen on it, which has no ticket. It
+// recurses because the prover can't compare stored functions by their index in an `every`.
 spec fn have_only_roots<D: Owned + Copy>(stacks: [List<Screen<D>>], roots: [D]) -> Bool {
-  stacks.size == roots.size and every tab, stack in stacks {
-    stack.size == 1 and identical(stack[0].destination, roots[tab]) and stack[0].ticket is none
+  claim if result {
+    stacks.size == roots.size and every stack in stacks { stack.size == 1 }
   }
+
+  root = roots.last() else return stacks.is_empty()
+  stack = stacks.last() else return false
+  stack.size == 1
+    and identical(stack[0].destination, root)
+    and stack[0].ticket is none
+    and have_only_roots(stacks[..stacks.size - 1], roots[..roots.size - 1])
 }
