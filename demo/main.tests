@@ -1,5 +1,8 @@
 import system { FakeDisk, FakeEnv, FakeLog, FakeStdin, FakeStdout }
-import server/scenarios { CommandResult, check_all_or_nothing, read_file, run_command, write_file }
+import server/scenarios {
+  CommandResult, HostProcess, becomes_true, check_all_or_nothing, read_file, run_command,
+  start_command, write_file,
+}
 
 // What the shop prints in answer to these commands, after its first prompt.
 fn session(commands: [Str]) -> List<Text> {
@@ -147,5 +150,45 @@ test "an order that can't be saved isn't announced" with scenarios {
 test "the shop takes one file at most" with scenarios {
   scenarios.run(main, autostart: false, () => {
     expect run_command("a b") == CommandResult { exit_code: 2, stderr: "usage: shop [FILE]\n" }
+  })
+}
+
+// Starts a run with its input left open, and waits for it to show a prompt or to stop.
+fn started(file: Str) -> HostProcess {
+  run = start_command(file)
+  expect becomes_true(5s, () => run.stdout().lines().size == 2 or run.exit_code() is not none)
+  run
+}
+
+// Types a command, and waits for its answer.
+fn enter(run: HostProcess, command: Str) {
+  shown = run.stdout().size
+  run.type_text("{command}\n")
+  expect becomes_true(5s, () => run.stdout().size > shown)
+}
+
+fn kill(run: HostProcess) {
+  run.signal(:kill)
+  expect run.wait_for_exit(5s) is not none
+}
+
+test "a second run can't pay for the checkout that another has open" with scenarios {
+  scenarios.run(main, autostart: false, () => {
+    _ = resumed(["checkout"])
+    first = started("shop.json")
+    before = read_file("shop.json")
+    expect run_command("shop.json", input: "pay\n")
+      == CommandResult { exit_code: 1, stderr: "shop.json is in use by another run\n" }
+    expect read_file("shop.json") == before
+
+    for other in ["other.json", ""] {
+      result = run_command(other, input: "checkout\npay\n")
+      expect result.exit_code == 0 and result.stdout.count("your order") == 1
+    }
+
+    enter(first, "pay")
+    kill(first)
+    expect first.stdout().count("your order") == 1
+    expect resumed(["pay"]) == ["Catalog > Receipt", help, "Catalog > Receipt"]
   })
 }
