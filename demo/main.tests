@@ -1,3 +1,4 @@
+import file_details
 import system { FakeDisk, FakeEnv, FakeLog, FakeStdin, FakeStdout }
 import server/scenarios {
   CommandResult, HostProcess, becomes_true, check_all_or_nothing, read_file, run_command,
@@ -190,5 +191,61 @@ test "a second run can't pay for the checkout that another has open" with scenar
     kill(first)
     expect first.stdout().count("your order") == 1
     expect resumed(["pay"]) == ["Catalog > Receipt", help, "Catalog > Receipt"]
+  })
+}
+
+// The names that a run may be given, and which file each one means.
+table Name | argument: Str      | file: Int {
+  plain    | "shop.json"        | 0
+  dotted   | "./shop.json"      | 0
+  indirect | "sub/../shop.json" | 0
+  linked   | "sub/link.json"    | 0
+  neighbor | "shop.json.lock"   | 1
+  namesake | "sub/shop.json"    | 2
+}
+
+type Event = start(Name) | pay(Name) | end(Name) | kill(Name)
+
+test "a file has one run at a time, and its checkout one order" (events: List<Event>)
+    with scenarios {
+  scenarios.run(main, autostart: false, () => {
+    scenarios.main_host().run_function(() => {
+      io.make_folders("sub")
+      file_details.make_symlink("../shop.json", "sub/link.json")
+    })
+
+    for file in ["shop.json", "shop.json.lock", "sub/shop.json"] {
+      expect run_command(file, input: "checkout\n").exit_code == 0
+    }
+
+    var running = Map<Int, HostProcess>(), paid = Set<Int>()
+    for event in events {
+      match event {
+        :start(name) if running.has(name.file) => {
+          before = read_file(name.argument)
+          expect run_command(name.argument, input: "pay\n")
+            == CommandResult { exit_code: 1, stderr: "{name.argument} is in use by another run\n" }
+          expect before is not none and read_file(name.argument) == before
+        }
+        :start(name) => {
+          run = started(name.argument)
+          expect run.exit_code() is none
+          running[name.file] = run
+        }
+        :pay(name) => {
+          run = running.get(name.file) else continue
+          orders = run.stdout().count("your order")
+          enter(run, "pay")
+          is_first = paid.add(name.file)
+          expect run.stdout().count("your order") == orders + if is_first { 1 } else { 0 }
+        }
+        :end(name) => {
+          run = running.swap_remove(name.file) else continue
+          run.close_input()
+          expect run.wait_for_exit(5s) == 0
+        }
+        :kill(name) => kill(running.swap_remove(name.file) else continue)
+      }
+    }
   })
 }
