@@ -16,6 +16,7 @@ None.
 10. An update changes the named screen's destination, and no other screen, id, ticket or guard.
 11. An update that fails changes nothing.
 12. A command, a server, a web page or a library that uses the package can be released.
+13. The demo announces at most one order for a checkout, however many runs are given its file.
 
 ## Other rules
 - Only removal asks a guard. Covering a screen, or hiding its tab, asks nothing.

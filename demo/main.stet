@@ -1,9 +1,12 @@
 // A shop in the terminal, with a tab for browsing, a tab for the account and a checkout flow. Type
 // a command on each line, such as: view kettle, checkout, address, pick Oslo, close, no, pay.
 // Given a file name, it resumes from that file if it exists, and saves there after each command.
+import codec
+import file_details
 import io
 import json { Json }
 import navstack { Answer, Navigator, Report, Step, Ticket, to }
+import sha256
 import system
 
 type Page = catalog | product(Text) | account | checkout | address_picker | receipt
@@ -120,11 +123,30 @@ fn Shop.save(self, file: Path) {
   io.save(file, json.encode(SavedShop { navigator: @navigator.save(), address: @address }))
 }
 
+// Keeps other runs off a file until the result is dropped, or fails with `busy`. Each save replaces
+// the file, so the lock is on another beside it. That's named by a hash, so that its name is never
+// too long, or one that a user would give to a second shop.
+fn reserve(file: Path) -> io.File {
+  file_details.with_parent(file_details.resolve_link(file), (folder, name) => {
+    lock_file = folder.open_to_write(".shop-{codec.hex(sha256.sha256(name))}.lock", durable: false)
+    lock_file.lock(wait: 0s)
+    lock_file
+  })
+}
+
 fn main() -> u8 {
   file: Path? = match Env.args() {
     [] => none
     [name] => "{name}"
     else => return io.report(2, "usage: shop [FILE]")
+  }
+
+  _lock = if file is some(path) {
+    reserve(path) catch io.Error { reason: :busy, .. } {
+      return io.report(1, "{system.unquoted_line(path.display())} is in use by another run")
+    }
+  } else {
+    none
   }
 
   var shop = Shop.new()

@@ -195,13 +195,13 @@ test "a second run can't pay for the checkout that another has open" with scenar
 }
 
 // The names that a run may be given, and which file each one means.
-table Name | argument: Str      | file: Int {
-  plain    | "shop.json"        | 0
-  dotted   | "./shop.json"      | 0
-  indirect | "sub/../shop.json" | 0
-  linked   | "sub/link.json"    | 0
-  neighbor | "shop.json.lock"   | 1
-  namesake | "sub/shop.json"    | 2
+table Name | argument: Str      | file: Str {
+  plain    | "shop.json"        | "shop.json"
+  dotted   | "./shop.json"      | "shop.json"
+  indirect | "sub/../shop.json" | "shop.json"
+  linked   | "sub/link.json"    | "shop.json"
+  neighbor | "shop.json.lock"   | "shop.json.lock"
+  namesake | "sub/shop.json"    | "sub/shop.json"
 }
 
 type Event = start(Name) | pay(Name) | end(Name) | kill(Name)
@@ -218,14 +218,14 @@ test "a file has one run at a time, and its checkout one order" (events: List<Ev
       expect run_command(file, input: "checkout\n").exit_code == 0
     }
 
-    var running = Map<Int, HostProcess>(), paid = Set<Int>()
+    var running = Map<Text, HostProcess>(), paid = Set<Text>()
     for event in events {
       match event {
         :start(name) if running.has(name.file) => {
-          before = read_file(name.argument)
+          before = read_file(name.file)
           expect run_command(name.argument, input: "pay\n")
             == CommandResult { exit_code: 1, stderr: "{name.argument} is in use by another run\n" }
-          expect before is not none and read_file(name.argument) == before
+          expect before is not none and read_file(name.file) == before
         }
         :start(name) => {
           run = started(name.argument)
