@@ -249,3 +249,31 @@ test "a file has one run at a time, and its checkout one order" (events: List<Ev
     }
   })
 }
+
+// The prompts among these lines. Nothing else that the shop prints begins with a capital.
+fn prompts(lines: [Text]) -> List<Text> { lines.filter(line => line[0] is 'A'..='Z') }
+
+test "a new checkout shows the address that an abandoned one left" {
+  lines = session(["checkout", "address", "pick Oslo", "close", "yes", "checkout", "pay"])
+  expect prompts(lines) == [
+    "Checkout (for pickup)",
+    "Checkout > Address",
+    "Checkout (to Oslo)",
+    "Leave Checkout? yes or no",
+    "Catalog",
+    "Checkout (to Oslo)",
+    "Catalog > Receipt",
+  ]
+
+  expect lines.filter(line => line.starts_with("your order")) == ["your order goes to Oslo"]
+}
+
+test "a resumed checkout shows its address, which can be changed" with scenarios {
+  scenarios.run(main, autostart: false, () => {
+    _ = resumed(["checkout", "address", "pick Oslo"])
+    lines = resumed(["address", "pick Bergen", "pay"])
+    expect prompts(lines)
+      == ["Checkout (to Oslo)", "Checkout > Address", "Checkout (to Bergen)", "Catalog > Receipt"]
+    expect lines.has("your order goes to Bergen")
+  })
+}
