@@ -64,6 +64,7 @@ table Command | line: Str {
   checkout    | "checkout"
   address     | "address"
   pick        | "pick Oslo"
+  move        | "address\npick Bergen"
   pay         | "pay"
   back        | "back"
   close       | "close"
@@ -71,20 +72,26 @@ table Command | line: Str {
   no          | "no"
 }
 
-test "an order is placed just by paying at the checkout, and leaves nothing more to pay" (
+// The order that paying at this prompt should announce, if it's the checkout's.
+fn promised_by(prompt: Str) -> List<Text> {
+  if prompt == "Checkout (for pickup)" { return ["your order goes to the shop, for pickup"] }
+  town = prompt.strip_prefix("Checkout (to ")?.strip_suffix(")") else return []
+  ["your order goes to {town}"]
+}
+
+test "just paying at the checkout places an order, which goes where the prompt said" (
   commands: List<Command>,
 ) {
   // Each command's answer ends with a prompt, which says where the next command is typed.
   var prompt: Text = "Catalog", shown = 0
   for done, command in commands {
     lines = session(commands[..=done].map(typed => typed.line))
-    is_paying = command is :pay and prompt == "Checkout"
-    expect lines[shown..].count(line => line.starts_with("your order"))
-      == if is_paying { 1 } else { 0 }
+    orders: List<Text> = if command is :pay { promised_by(prompt) } else { [] }
+    expect lines[shown..].filter(line => line.starts_with("your order")) == orders
 
     prompt = lines[lines.size - 1]
     shown = lines.size
-    if is_paying {
+    if not orders.is_empty() {
       expect prompt == "Catalog > Receipt" or prompt == "Account > Receipt"
     }
   }
