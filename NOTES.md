@@ -17,6 +17,7 @@ None.
 11. An update that fails changes nothing.
 12. A command, a server, a web page or a library that uses the package can be released.
 13. The demo announces at most one order for a checkout, however many runs are given its file.
+14. The demo's order goes just where the prompt before `pay` said that it would.
 
 ## Other rules
 - Only removal asks a guard. Covering a screen, or hiding its tab, asks nothing.

@@ -148,7 +148,7 @@ This is the example's save, with spaces added.
 Each tab and flow lists its screens from the bottom up. `next_screen` and `next_question` are the next ids to give out. `waiting` is left out unless a navigation waits. It has that navigation's steps, the open question's id, the screen that it's about, and the screens whose yeses stand. A save holds no destination of a screen that has left, no result that was delivered, and nothing that a refused navigation carried.
 
 ## The demo
-The demo resumes from a file if you give it one, as in `stet run demo/main.stet -- shop.json`.
+The demo resumes from a file if you give it one, as in `stet run demo/main.stet -- shop.json`. It remembers the last town that was picked, even for a checkout that was abandoned, so the checkout's prompt says where the order will go: "Checkout (to Oslo)", or "Checkout (for pickup)".
 
 While one run is using a file, another says that it's in use and exits with 1. The lock is on an empty file beside it, `.shop-HASH.lock`, which stays afterward. Don't remove that during a run. Other paths to the file are recognized, and so are symbolic links. A hard link isn't, and nor is a name in another case on a disk that ignores case. A run on such a name, or on a copy, can repeat an order.
 

@@ -105,7 +105,11 @@ fn Shop.prompt(self) -> Text {
     return "Leave {title(question.screen.destination)}? yes or no"
   }
 
-  @navigator.stack().map(screen => title(screen.destination)).join(" > ")
+  trail = @navigator.stack().map(screen => title(screen.destination)).join(" > ")
+  if @navigator.current().destination is not :checkout { return trail }
+
+  // The address may have been picked for an earlier checkout.
+  if @address is some(town) { "{trail} (to {town})" } else { "{trail} (for pickup)" }
 }
 
 fn Shop.new() -> Shop {

@@ -24,11 +24,11 @@ fn session(commands: [Str]) -> List<Text> {
 test "an order gets the address that was picked" {
   expect session(["checkout", "address", "pick Oslo", "pay"]) == [
     "entered Checkout",
-    "Checkout",
+    "Checkout (for pickup)",
     "entered Address",
     "Checkout > Address",
     "left Address",
-    "Checkout",
+    "Checkout (to Oslo)",
     "entered Receipt",
     "left Checkout",
     "your order goes to Oslo",
@@ -39,12 +39,12 @@ test "an order gets the address that was picked" {
 test "closing the checkout asks first" {
   expect session(["checkout", "close", "back", "no", "tab 1", "close", "yes"]) == [
     "entered Checkout",
-    "Checkout",
+    "Checkout (for pickup)",
     "Leave Checkout? yes or no",
     "Leave Checkout? yes or no",
-    "Checkout",
+    "Checkout (for pickup)",
     "a tab can't be selected while a flow is open",
-    "Checkout",
+    "Checkout (for pickup)",
     "Leave Checkout? yes or no",
     "left Checkout",
     "canceled",
@@ -110,7 +110,7 @@ test "a run resumes where the last one stopped, address included" with scenarios
     expect resumed(["checkout", "address", "pick Oslo", "close"]).last() == question
     expect resumed(["no", "pay"]) == [
       question,
-      "Checkout",
+      "Checkout (to Oslo)",
       "entered Receipt",
       "left Checkout",
       "your order goes to Oslo",
@@ -151,7 +151,7 @@ test "an order that can't be saved isn't announced" with scenarios {
     scenarios.main_host().edit_disk(disk => disk.free_bytes = 0)
     result = run_command("shop.json", input: "pay\n")
     expect result.exit_code == 1 and not result.stdout.contains("your order")
-    expect resumed([]) == ["Checkout"]
+    expect resumed([]) == ["Checkout (for pickup)"]
   })
 }
 
