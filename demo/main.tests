@@ -284,3 +284,12 @@ test "a resumed checkout shows its address, which can be changed" with scenarios
     expect lines.has("your order goes to Bergen")
   })
 }
+
+test "a file in a missing folder stops the shop with one line" with scenarios {
+  scenarios.run(main, autostart: false, () => {
+    expect run_command("nowhere/shop.json", input: "view a\n") == CommandResult {
+      exit_code: 1,
+      stderr: "can't save to \"nowhere/shop.json\": no such file or folder\n",
+    }
+  })
+}
