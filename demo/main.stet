@@ -139,6 +139,9 @@ fn reserve(file: Path) -> io.File {
 }
 
 fn main() -> u8 {
+  // A failure that left here would be printed with a stack trace.
+  claim succeeds
+
   file: Path? = match Env.args() {
     [] => none
     [name] => "{name}"

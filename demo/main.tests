@@ -1,5 +1,5 @@
 import file_details
-import system { FakeDisk, FakeEnv, FakeLog, FakeStdin, FakeStdout }
+import system { FakeDisk, FakeEnv, FakeLog, FakeStdin, FakeStdout, FsError }
 import server/scenarios {
   CommandResult, HostProcess, becomes_true, check_all_or_nothing, read_file, run_command,
   start_command, write_file,
@@ -291,5 +291,44 @@ test "a file in a missing folder stops the shop with one line" with scenarios {
       exit_code: 1,
       stderr: "can't save to \"nowhere/shop.json\": no such file or folder\n",
     }
+  })
+}
+
+// What may keep the shop from saving, and the reason that it should give. The first two meet the
+// lock, and the others meet the save.
+table Obstacle     | reason: FsError {
+  folder_is_a_file | :not_folder
+  read_only_folder | :denied
+  read_only_file   | :denied
+  full_disk        | :full
+  failing_disk     | :other
+}
+
+test "whatever stops a save, one line names the file and says why" with scenarios {
+  obstacle = each(Obstacle.all)
+  (file, shown) = each(("sub/shop.json", `"sub/shop.json"`), ("sub/a\nb", `"sub/a\x0ab"`))
+
+  scenarios.run(main, autostart: false, () => {
+    host = scenarios.main_host()
+    if obstacle is :folder_is_a_file {
+      write_file("sub", "")
+    } else {
+      write_file(file, json.encode(SavedShop {
+        navigator: Shop.new().navigator.save(),
+        address: none,
+      }))
+    }
+
+    match obstacle {
+      :folder_is_a_file => {}
+      :read_only_folder => host.run_function(() => file_details.chmod("sub", 0o555))
+      :read_only_file => host.run_function(() => file_details.chmod(system.any_path(file), 0o444))
+      :full_disk => host.edit_disk(disk => disk.free_bytes = 0)
+      :failing_disk => host.edit_disk(disk => disk.failing_syncs = 1)
+    }
+
+    result = run_command("'{file}'", input: "view a\nview b\n")
+    expect result.exit_code == 1 and not result.stdout.contains("Product")
+    expect result.stderr == "can't save to {shown}: {obstacle.reason}\n"
   })
 }
