@@ -40,4 +40,5 @@ None.
 - A text that can't be restored is refused whole: it isn't a save of these types, or its version is unknown, or its state breaks the rules. The version is judged first, whatever the rest holds.
 - A save with a field that this version or the app's types don't have isn't a save of these types.
 - A save also breaks the rules if its open question isn't the last one asked, or if it has a yes from a screen that's unguarded, is being asked, or wouldn't be removed.
-- The demo saves before it prints what a command did, so a kill can lose an order's message but never repeat it. It stops with a failure if it can't resume, can't save, or is given more than one file.
+- The demo saves before it prints what a command did, so a kill can lose an order's message but never repeat it. It prints nothing of a command that it couldn't save.
+- The demo stops with one line on standard error if it can't read its input (exit code 1), or is given more than one file (exit code 2).

@@ -152,6 +152,8 @@ The demo resumes from a file if you give it one, as in `stet run demo/main.stet 
 
 While one run is using a file, another says that it's in use and exits with 1. The lock is on an empty file beside it, `.shop-HASH.lock`, which stays afterward. Don't remove that during a run. Other paths to the file are recognized, and so are symbolic links. A hard link isn't, and nor is a name in another case on a disk that ignores case. A run on such a name, or on a copy, can repeat an order.
 
+If it can't resume or can't save, it prints one line on standard error, which names the file and says why, and exits with 1. It stops before the first prompt if it can't make the lock, as in a folder that doesn't exist.
+
 ## Limits
 A save is a copy, so restoring an older one settles tickets again and gives out later ids again. Store the save with your own data, after each call that changes the navigator.
 
@@ -186,6 +188,6 @@ laws.stet states the rules that span a sequence of calls. harms.stet states thos
 - The proofs are checked for the types that are used here, such as Text destinations with Int results, and not for all types at once. They don't cover reading or writing your own types as JSON.
 - They're about one navigator. They don't cover an id or a ticket from another, or one that was given out after the save that you restored (see Limits). Nor do they cover running out of memory.
 
-The messages of a Problem, the defaults of `to`'s options, and the demo are only tested. So are the JSON of an id, and which RestoreProblem a text gets. Apart from `restore`'s checks, no rule relies on a check at run time.
+The messages of a Problem and the defaults of `to`'s options are only tested. So are the JSON of an id, and which RestoreProblem a text gets. The demo is proved to catch every failure, such as a failed save. That doesn't cover panics, and its messages, its lock and its orders are only tested. Apart from `restore`'s checks, no rule relies on a check at run time.
 
 That a program which uses the package can be released is only tested. test/releases.sh releases two web pages, a command, and a public library for Python, JavaScript, Wasm and C. slow/importer.sh adds the package to a new program, and runs this page's examples there.

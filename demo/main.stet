@@ -27,6 +27,13 @@ data SavedShop { navigator: Text, address: Text? }
 
 SavedShop is Json { is_saved = true }
 
+// This names the file as it was given, where an io.Error might name its lock or a link's target.
+type CantSave { file: Path, reason: system.FsError }
+
+CantSave is Shown {
+  fn text(self) -> LogLine { "can't save to {quoted_line(@file.display())}: {@reason}" }
+}
+
 const help =
   "commands: view NAME, tab 0, tab 1, checkout, address, pick TOWN, pay, back, close, yes, no"
 
@@ -124,7 +131,8 @@ fn Shop.resume(file: Path) -> Shop {
 
 // A kill leaves the old file or the new one, and never a part.
 fn Shop.save(self, file: Path) {
-  io.save(file, json.encode(SavedShop { navigator: @navigator.save(), address: @address }))
+  text = json.encode(SavedShop { navigator: @navigator.save(), address: @address })
+  io.save(file, text) catch problem { fail CantSave { file, reason: problem.reason } }
 }
 
 // Keeps other runs off a file until the result is dropped, or fails with `busy`. Each save replaces
@@ -149,7 +157,8 @@ fn main() -> u8 {
   }
 
   _lock = if file is some(path) {
-    reserve(path) catch io.Error { reason: :busy, .. } {
+    reserve(path) catch io.Error { reason, .. } {
+      if reason is not :busy { return io.report(1, "{CantSave { file: path, reason }}") }
       return io.report(1, "{system.unquoted_line(path.display())} is in use by another run")
     }
   } else {
@@ -173,7 +182,9 @@ fn main() -> u8 {
     for said in shop.output { Console.print(said) }
     shop.output.clear()
     Console.print(shop.prompt())
-  })
+  }) catch problem {
+    return io.report(1, "{problem}")
+  }
 
   0
 }
