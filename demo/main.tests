@@ -57,6 +57,15 @@ test "asking for the checkout twice doesn't let an order be paid twice" {
   expect lines.count(line => line.starts_with("your order")) == 1
 }
 
+test "a command that's impossible or unknown gets one line, and then the prompt again"
+    with scenarios {
+  scenarios.run(main, autostart: false, () => {
+    said = [help, "  there is no tab 5", "  a tab's first screen can't be closed", help]
+    expect run_command("", input: "tab 5\nback\nfoo\n")
+      == CommandResult { stdout: said.map(line => "{line}\nCatalog\n").join("") }
+  })
+}
+
 table Command | line: Str {
   view        | "view kettle"
   catalog     | "tab 0"
@@ -138,6 +147,18 @@ test "a file that can't be restored stops the shop, and is left alone" with scen
   })
 }
 
+test "a folder can't be resumed from, and its name is quoted unless it's one word" with scenarios {
+  (folder, message) = each(
+    ("folder", `can't resume from folder: "folder": it's a folder`),
+    ("my shop", `can't resume from "my shop": "my shop": it's a folder`),
+  )
+
+  scenarios.run(main, autostart: false, () => {
+    write_file("{folder}/inside", "")
+    expect run_command("'{folder}'") == CommandResult { exit_code: 1, stderr: "{message}\n" }
+  })
+}
+
 test "a kill, a power loss or a failing disk leaves the old file or the new" with scenarios {
   scenarios.run(main, autostart: false, () => {
     _ = resumed(["checkout", "address", "pick Oslo"])
@@ -198,6 +219,17 @@ test "a second run can't pay for the checkout that another has open" with scenar
     kill(first)
     expect first.stdout().count("your order") == 1
     expect resumed(["pay"]) == ["Catalog > Receipt", help, "Catalog > Receipt"]
+  })
+}
+
+test "the name of a file that's in use is escaped, but never quoted" with scenarios {
+  (file, shown) = each(("my shop", "my shop"), ("a\nb", `a\x0ab`))
+
+  scenarios.run(main, autostart: false, () => {
+    first = started("'{file}'")
+    expect run_command("'{file}'")
+      == CommandResult { exit_code: 1, stderr: "{shown} is in use by another run\n" }
+    kill(first)
   })
 }
 

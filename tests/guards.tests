@@ -63,6 +63,32 @@ test "a new request is refused while one is waiting" {
   expect names(app.answer(photo.id, :yes).left) == "crop photo"
 }
 
+test "a result from a hidden tab has to be given again once nothing is waiting" {
+  var app = App.new(["home", "files"])
+  _ = app.navigate([:select_tab(1)])
+  upload = ticket_from(edit app, :push(to("upload", wants_result: true)))
+  _ = app.navigate([:select_tab(0), :push(to("letter", is_guarded: true))])
+  letter = asked(app.navigate([:back]), "letter")
+  expect app.navigate([:finish(upload, 9)]) fails :busy
+
+  expect app.answer(letter.id, :no).status == :refused
+  report = app.navigate([:finish(upload, 9)])
+  expect names(report.left) == "upload" and report.outcome(upload) == :returned(9)
+  expect app.current() == letter.screen and app.is_guarded(letter.screen.id)
+}
+
+test "a reset asks a hidden tab's guarded root" {
+  var app = two_tabs()
+  app.set_guard(app.tabs()[1][0].id, true)
+  account = asked(app.navigate([:reset(["sign-in"])]), "account")
+  expect picture(app) == "[home] account"
+
+  report = app.answer(account.id, :yes)
+  expect names(report.left) == "account home" and names(report.entered) == "sign-in"
+  expect report.settled.is_empty() and picture(app) == "[sign-in]"
+  expect (report.left + report.entered).all(screen => not app.is_guarded(screen.id))
+}
+
 test "an impossible navigation asks nobody" {
   var app = with_two_guards()
   expect app.navigate([:dismiss, :back, :back]) fails :at_root
@@ -143,6 +169,16 @@ test "a screen that's saved and then edited again is asked again" {
 
   app.set_guard(photo.screen.id, true)
   _ = asked(app.answer(letter.id, :yes), "photo")
+}
+
+test "a yes to the open question counts even if its guard went off and on" {
+  var app = App.new(["home"])
+  _ = app.navigate([:push(to("letter", is_guarded: true))])
+  letter = asked(app.navigate([:back]), "letter")
+  app.set_guard(letter.screen.id, false)
+  app.set_guard(letter.screen.id, true)
+  expect app.answer(letter.id, :yes) == Report<Text, Int> { status: :done, left: [letter.screen] }
+  expect picture(app) == "[home]" and app.question() is none
 }
 
 test "setting a guard that's already on keeps its yes" {

@@ -1,5 +1,5 @@
 import navstack { Settlement, Step, Ticket, to }
-import ./helpers { names, picture, ticket_from, two_tabs }
+import ./helpers { App, names, picture, ticket_from, two_tabs }
 
 test "finish returns a result, once" {
   var app = two_tabs()
@@ -59,6 +59,23 @@ test "finishing a flow cancels the tickets inside it" {
   expect report.settled.map(settlement => settlement.ticket) == [address, order]
   expect report.outcome(address) == :canceled and report.outcome(order) == :returned(42)
   expect picture(app) == "[home] account"
+}
+
+test "replacing a flow's first screen cancels the flow's ticket, and the flow stays open" {
+  var app = App.new(["home"])
+  ticket = ticket_from(edit app, :present(to("page 1", wants_result: true)))
+  expect app.navigate([:replace(to("page 2"))]).outcome(ticket) == :canceled
+  expect picture(app) == "[home] (page 2)" and app.current().ticket is none
+  expect app.navigate([:finish(ticket, 1)]) fails :not_open
+}
+
+test "a copy of a navigator settles its own copy of a ticket" {
+  var app = App.new(["home"])
+  ticket = ticket_from(edit app, :push(to("picker", wants_result: true)))
+  var other = copy app
+  expect app.navigate([:finish(ticket, 1)]).outcome(ticket) == :returned(1)
+  expect other.navigate([:back]).outcome(ticket) == :canceled
+  expect picture(app) == "[home]" and picture(other) == "[home]"
 }
 
 test "a screen in another tab finishes without disturbing the user" {
