@@ -101,34 +101,6 @@ spec fn results_in<R: Owned + Copy>(settled: [Settlement<R>]) -> [(Ticket, R)] {
   })
 }
 
-// The tickets that these steps finish, and the results that they give.
-spec fn results_given<D: Owned + Copy, R: Owned + Copy>(steps: [Step<D, R>]) -> [(Ticket, R)] {
-  steps.filter_map(step => if step is :finish(ticket, value) { (ticket, value) } else { none })
-}
-
-// What these steps ask to open, in order.
-spec fn openings_in<D: Owned + Copy, R: Owned + Copy>(steps: [Step<D, R>]) -> [Opening<D>] {
-  steps.flat_map(step => openings_of(step))
-}
-
-spec fn openings_of<D: Owned + Copy, R: Owned + Copy>(step: Step<D, R>) -> [Opening<D>] {
-  match step {
-    :push(opening) | :present(opening) | :replace(opening) => [opening]
-    :reset(roots) => roots.map(root => plain_opening(root))
-    :back
-      | :back_to(_)
-      | :back_to_root
-      | :finish(_, _)
-      | :dismiss
-      | :dismiss_all
-      | :select_tab(_) => []
-  }
-}
-
-spec fn plain_opening<D: Owned + Copy>(destination: D) -> Opening<D> {
-  Opening { destination, wants_result: false, is_guarded: false }
-}
-
 // What a plan really opens, going by the tickets and guards that it gives out.
 spec fn Plan.openings(self) -> [Opening<D>] { @entered.map(screen => screen.opening(@new_guards)) }
 

@@ -227,22 +227,6 @@ internal fn screen_stays_until_it_leaves(edit app: App, calls: [Call], place: Pl
   screen_at(app, place) == screen
 }
 
-// A screen at any place counts toward the layout's tally.
-proof fn is_counted(layout: Layout<Text>, stack: Int, height: Int, mark: Mark<Text>) {
-  claim if 0 <= stack < layout.stacks.size
-      and 0 <= height < layout.stacks[stack].size
-      and layout.stacks[stack][height].has(mark) {
-    layout.tally(mark) > 0
-  }
-}
-
-// If an id is in a list just once, any two screens there that have it are the same.
-proof fn same_screen(screens: [Screen<Text>], one: Screen<Text>, other: Screen<Text>) {
-  require tally(screens, :screen(one.id)) == 1, tally(screens, :exactly(one)) > 0
-  require screens.has(other), other.id == one.id
-  claim other == one
-}
-
 // A screen that's opened with a guard stays open until it's answered yes for, or its guard is
 // turned off.
 internal fn guard_works_from_the_start(

@@ -74,6 +74,34 @@ spec fn after_step<D: Owned + Copy, R: Owned + Copy>(now: Course<D>, step: Step<
   }
 }
 
+// The tickets that these steps finish, and the results that they give.
+spec fn results_given<D: Owned + Copy, R: Owned + Copy>(steps: [Step<D, R>]) -> [(Ticket, R)] {
+  steps.filter_map(step => if step is :finish(ticket, value) { (ticket, value) } else { none })
+}
+
+// What these steps ask to open, in order.
+spec fn openings_in<D: Owned + Copy, R: Owned + Copy>(steps: [Step<D, R>]) -> [Opening<D>] {
+  steps.flat_map(step => openings_of(step))
+}
+
+spec fn openings_of<D: Owned + Copy, R: Owned + Copy>(step: Step<D, R>) -> [Opening<D>] {
+  match step {
+    :push(opening) | :present(opening) | :replace(opening) => [opening]
+    :reset(roots) => roots.map(root => plain_opening(root))
+    :back
+      | :back_to(_)
+      | :back_to_root
+      | :finish(_, _)
+      | :dismiss
+      | :dismiss_all
+      | :select_tab(_) => []
+  }
+}
+
+spec fn plain_opening<D: Owned + Copy>(destination: D) -> Opening<D> {
+  Opening { destination, wants_result: false, is_guarded: false }
+}
+
 spec fn Course.stack(self, stack: Int) -> [Screen<D>] {
   if 0 <= stack < @stacks.size { @stacks[stack] } else { [] }
 }
@@ -148,19 +176,4 @@ spec fn Course.closed(self, stack: Int, height: Int) -> Course<D> fails Problem 
   if height > 0 { return @cut(stack, height) }
   if stack < @tab_count { fail :at_root }
   @first_stacks(stack)
-}
-
-// Once a step is impossible, no later step changes the problem.
-proof fn first_problem_stands<D: Owned + Copy, R: Owned + Copy>(
-  start: Course<D>,
-  steps: [Step<D, R>],
-  count: Int,
-) {
-  require 0 <= count <= steps.size
-
-  claim if after_steps(start, steps[..count]) fails problem {
-    after_steps(start, steps) fails problem
-  }
-
-  if count < steps.size { first_problem_stands(start, steps, count + 1) }
 }

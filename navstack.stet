@@ -13,7 +13,7 @@ must only panic explicitly
 import json { Json, RawJson }
 
 part accounting, guards, harms, laws, layout, meaning, plan, restoring, saving, tickets, updating
-part proofs/updating
+part proofs/accounting, proofs/meaning, proofs/restoring, proofs/updating
 
 pub type Status<D: Owned + Copy> =
   // The whole navigation has happened.

@@ -226,13 +226,6 @@ fn has_ids_for<D: Owned + Copy, R: Owned + Copy>(steps: [Step<D, R>], opened: Si
   true
 }
 
-// Counting in each stack is the same as counting in all of their screens together.
-proof fn tally_of_stacks<D: Owned + Copy>(stacks: [List<Screen<D>>], mark: Mark<D>) {
-  claim stacks.sum(stack => tally(stack, mark)) == tally(stacks.flat_map(stack => stack), mark)
-
-  if stacks.size > 0 { tally_of_stacks(stacks[..stacks.size - 1], mark) }
-}
-
 // Whether a navigation could be waiting like this, with these screens and guards.
 spec fn Waiting.is_sound(self, layout: Layout<D>, guarded: [ScreenId], asked: Int) -> Bool {
   opaque
@@ -246,23 +239,4 @@ spec fn Waiting.is_sound(self, layout: Layout<D>, guarded: [ScreenId], asked: In
     and every id in @agreed {
       guarded.has(id) and id != @about and tally(course.left, :screen(id)) > 0
     }
-}
-
-// A navigation that really is held is saved as a sound one.
-proof fn held_is_sound<D: Owned + Copy, R: Owned + Copy>(
-  save: Save<D, R>,
-  navigator: Navigator<D, R>,
-) {
-  claim if save.describes(navigator)
-      and navigator.has_steps_of_plan()
-      and save.waiting is some(waiting) {
-    waiting.is_sound(navigator.layout, save.guarded, navigator.asked)
-  }
-
-  if save.describes(navigator) and navigator.has_steps_of_plan() and navigator.held is some(held) {
-    screen = held.question.screen
-    prove screen.id.number < navigator.layout.opened
-    prove tally(held.plan.left, :screen(screen.id)) > 0
-    prove held.agreed.keys().all_distinct(id => id)
-  }
 }
