@@ -180,7 +180,7 @@ With 10,000 screens open, saving and restoring each took a few milliseconds. Res
 - **Restoring is safe.** `restore` checks the state on every call, and those checks are proved to be enough: any navigator that it gives keeps the rules above from then on. A navigation that it leaves waiting will do just what its saved steps ask for. It takes the save's word for which screens have said yes, and whose turn it is to be asked. With Text destinations and Int results, `restore` always ends, and no text makes it panic.
 - **Restoring loses nothing, if the text reads back as it was written.** The state that any navigator saves passes those checks, and gives the same screens, ids, tickets, guards, counts and waiting navigation.
 
-laws.stet states the rules that span a sequence of calls. harms.stet states those under "No surprises", and what an update must leave alone.
+laws/sequences.stet states the rules that span a sequence of calls. laws/harms.stet states those under "No surprises", and what an update must leave alone.
 
 ### Where the proofs stop
 - What a step "asks for", and when it's impossible, is defined in meaning.stet. The code is proved to match that file. That the file matches the table of steps is only tested, by examples and against a slow model that was written separately.

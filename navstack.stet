@@ -12,7 +12,16 @@ must only panic explicitly
 
 import json { Json, RawJson }
 
-part accounting, guards, harms, laws, layout, meaning, plan, restoring, saving, tickets, updating
+// The code, with each function's own claims.
+part guards, layout, plan, restoring, saving, tickets, updating
+
+// The definitions that claims all over the package use. Any other is in the file that needs it.
+part accounting, meaning
+
+// The rules that take more than one function's claims to state.
+part laws/app, laws/harms, laws/restoring, laws/sequences
+
+// The lemmas, which only help the prover.
 part proofs/accounting, proofs/meaning, proofs/restoring, proofs/updating
 
 pub type Status<D: Owned + Copy> =
