@@ -1,5 +1,5 @@
-// Holds a navigation until each guarded screen that it removes has agreed. They're asked one at a
-// time, in the order that they would leave.
+// Keeps a navigation waiting until each guarded screen that it removes has agreed. They're asked
+// one at a time, in the order that they would leave.
 
 part of navstack
 
@@ -23,7 +23,8 @@ pub data Question<D: Owned + Copy> { id: QuestionId, screen: Screen<D> }
 
 pub type Answer = yes | no
 
-type Held<D: Owned + Copy, R: Owned + Copy> {
+// A navigation that has been planned, and waits for a guard's answer.
+type WaitingNavigation<D: Owned + Copy, R: Owned + Copy> {
   plan: Plan<D, R>,
   // What the plan was worked out from. A save holds these in its place.
   steps: List<Step<D, R>>,
@@ -35,12 +36,12 @@ type Held<D: Owned + Copy, R: Owned + Copy> {
 // The question that a navigation is waiting on, if one is.
 pub fn Navigator.question(self) -> read Question<D>? {
   claim never panics
-  claim identical(result, @held?.question)
+  claim identical(result, @waiting?.question)
 
   // The screen in a question is the very one that's open.
   claim if result is some(question) { @layout.tally(:exactly(question.screen)) == 1 }
 
-  if @held is some(held) { held.question } else { none }
+  if @waiting is some(waiting) { waiting.question } else { none }
 }
 
 pub fn Navigator.is_guarded(self, screen: ScreenId) -> Bool {
@@ -51,7 +52,7 @@ pub fn Navigator.is_guarded(self, screen: ScreenId) -> Bool {
 
 // Turns an open screen's guard on or off, as when a form gains or loses unsaved changes.
 //
-// A held navigation goes by the guards as they are at each answer, but a question that has been
+// A waiting navigation goes by the guards as they are at each answer, but a question that has been
 // asked still needs its answer.
 pub fn Navigator.set_guard(edit self, screen: ScreenId, is_guarded: Bool) fails Problem {
   claim never panics
@@ -59,7 +60,8 @@ pub fn Navigator.set_guard(edit self, screen: ScreenId, is_guarded: Bool) fails 
 
   claim if (old @layout).tally(:screen(screen)) > 0 { succeeds } else { fails :not_open }
   claim identical(@layout, old @layout)
-  claim identical(@held?.plan, (old @held)?.plan) and identical(@question(), (old self).question())
+  claim identical(@waiting?.plan, (old @waiting)?.plan)
+    and identical(@question(), (old self).question())
   claim if fails { identical(self, old self) } else { @is_guarded(screen) == is_guarded }
   claim every other: ScreenId {
     other == screen or @is_guarded(other) == (old self).is_guarded(other)
@@ -77,7 +79,7 @@ pub fn Navigator.set_guard(edit self, screen: ScreenId, is_guarded: Bool) fails 
     _ = @guarded.swap_remove(screen)
 
     // If the guard comes back, it's for new work, which an earlier yes didn't give up.
-    if edit @held is some(held) { _ = held.agreed.swap_remove(screen) }
+    if edit @waiting is some(waiting) { _ = waiting.agreed.swap_remove(screen) }
   }
 }
 
@@ -89,32 +91,33 @@ pub fn Navigator.answer(edit self, question: QuestionId, answer: Answer) -> Repo
   claim terminates
 
   claim accounts_for(old @layout, @layout, result.entered, result.left, result.settled)
-  claim if old @held is some(held) and held.question.id == question {
+  claim if old @waiting is some(waiting) and waiting.question.id == question {
     @is_answered(question) and match answer {
-      :yes => @holds_or_did(held.plan, old self, result)
-      :no => result.status is :refused and @did_nothing(old self, result) and @held is none
+      :yes => @waits_or_did(waiting.plan, old self, result)
+      :no => result.status is :refused and @did_nothing(old self, result) and @waiting is none
     }
   } else {
     result.status is :ignored and @did_nothing(old self, result) and identical(self, old self)
   }
 
   // A yes counts only for the screen that was asked.
-  claim if old @held is some(held) and held.question.id == question and answer is :yes {
+  claim if old @waiting is some(waiting) and waiting.question.id == question and answer is :yes {
     @heeds_guards(
       old self,
       result,
-      id => held.agreed.has(id) or (id == held.question.screen.id and (old self).is_guarded(id)),
+      id => waiting.agreed.has(id)
+        or (id == waiting.question.screen.id and (old self).is_guarded(id)),
     )
   }
 
   if @question()?.id != question { return Report { status: :ignored } }
-  var held = @held.take() else panic("a question belongs to a held navigation")
+  var waiting = @waiting.take() else panic("a question belongs to a waiting navigation")
   match answer {
     :no => Report { status: :refused }
     :yes => {
-      screen = held.question.screen.id
-      if @is_guarded(screen) { held.agreed.add(screen) }
-      @ask_or_commit(held.plan, held.steps, held.agreed)
+      screen = waiting.question.screen.id
+      if @is_guarded(screen) { waiting.agreed.add(screen) }
+      @ask_or_commit(waiting.plan, waiting.steps, waiting.agreed)
     }
   }
 }
@@ -125,28 +128,28 @@ fn Navigator.ask_or_commit(
   take steps: List<Step<D, R>>,
   take agreed: Set<ScreenId>,
 ) -> Report<D, R> {
-  proved require plan.layout.is_whole() and identical(plan.start, @layout) and @held is none
+  proved require plan.layout.is_whole() and identical(plan.start, @layout) and @waiting is none
   proved require may_have_agreed(agreed, plan, @guarded)
 
   claim accounts_for(old @layout, @layout, result.entered, result.left, result.settled)
-  claim @holds_or_did(old plan, old self, result)
-  claim if @held is some(held) { held.question.id.number == old @asked }
-  claim if @held is some(held) { identical(held.steps, old steps) }
-  claim old @asked <= @asked <= old @asked + 1
+  claim @waits_or_did(old plan, old self, result)
+  claim if @waiting is some(waiting) { waiting.question.id.number == old @next_question }
+  claim if @waiting is some(waiting) { identical(waiting.steps, old steps) }
+  claim old @next_question <= @next_question <= old @next_question + 1
   claim @heeds_guards(old self, result, id => (old agreed).has(id))
 
   screen = plan.left.first_where(screen => @is_guarded(screen.id) and not agreed.has(screen.id))
     else return @commit(plan)
 
-  question = Question { id: QuestionId { number: @asked }, screen }
-  @asked = next_number(@asked)
-  @held = Held { plan, steps, agreed, question }
+  question = Question { id: QuestionId { number: @next_question }, screen }
+  @next_question = next_number(@next_question)
+  @waiting = WaitingNavigation { plan, steps, agreed, question }
   Report { status: :waiting(question) }
 }
 
-// Whether the steps that a save would hold are those of the plan that's held, if one is.
+// Whether the steps that a save would hold are those of the waiting navigation's plan, if any.
 spec fn Navigator.has_steps_of_plan(self) -> Bool {
-  if @held is some(held) { is_plan_for(@layout, held.steps, held.plan) } else { true }
+  if @waiting is some(waiting) { is_plan_for(@layout, waiting.steps, waiting.plan) } else { true }
 }
 
 // Whether each of these screens is guarded, and would leave.
@@ -162,12 +165,13 @@ spec fn may_have_agreed<D: Owned + Copy, R: Owned + Copy>(
 
 // Whether a question was asked, and is no longer open.
 spec fn Navigator.is_answered(self, question: QuestionId) -> Bool {
-  question.number < @asked and not (@held is some(held) and held.question.id == question)
+  question.number < @next_question
+    and not (@waiting is some(waiting) and waiting.question.id == question)
 }
 
-// Whether a screen has said yes to the navigation that's held.
+// Whether a screen has said yes to the navigation that's waiting.
 spec fn Navigator.has_agreed(self, screen: ScreenId) -> Bool {
-  @held is some(held) and held.agreed.has(screen)
+  @waiting is some(waiting) and waiting.agreed.has(screen)
 }
 
 // Whether a call was right to wait or to go ahead, given the screens that had agreed.
@@ -177,20 +181,20 @@ spec fn Navigator.heeds_guards(
   report: Report<D, R>,
   has_agreed: fn(ScreenId) -> Bool,
 ) -> Bool {
-  if @held is some(held) {
+  if @waiting is some(waiting) {
     // It only waits for a guarded screen that would leave, and has yet to agree.
-    id = held.question.screen.id
+    id = waiting.question.screen.id
     before.is_guarded(id)
       and not has_agreed(id)
-      and tally(held.plan.left, :screen(id)) > 0
+      and tally(waiting.plan.left, :screen(id)) > 0
       // And that's the first such screen to leave.
       and identical(
-        held.plan.left.first_where(
+        waiting.plan.left.first_where(
           screen => before.is_guarded(screen.id) and not has_agreed(screen.id)
         ),
-        held.question.screen,
+        waiting.question.screen,
       )
-      and every other: ScreenId { held.agreed.has(other) == has_agreed(other) }
+      and every other: ScreenId { waiting.agreed.has(other) == has_agreed(other) }
   } else {
     // Each guarded screen has either agreed to leave, or stays and keeps its guard.
     every id: ScreenId {

@@ -27,7 +27,7 @@ part proofs/accounting, proofs/meaning, proofs/restoring, proofs/updating
 pub type Status<D: Owned + Copy> =
   // The whole navigation has happened.
   | done
-  // The navigation is held until this question is answered.
+  // The navigation waits until this question is answered.
   | waiting(Question<D>)
   // A guard said no, so the navigation was dropped.
   | refused
@@ -90,11 +90,10 @@ Problem is Shown {
 pub type Navigator<D: Owned + Copy, R: Owned + Copy> {
   layout: Layout<D>,
   guarded: Set<ScreenId> = Set(),
-  // While a navigation is held, only an update changes the layout, and it changes the plan to
-  // match.
-  held: Held<D, R>? = none,
-  // How many questions have ever been asked, which is also the next one's number.
-  asked: Size = 0,
+  // While a navigation waits, only an update changes the layout, and it changes the plan to match.
+  waiting: WaitingNavigation<D, R>? = none,
+  // The next question's number, which is also how many have ever been asked.
+  next_question: Size = 0,
 }
   claim @layout.is_whole()
   claim every mark: Mark<D> {
@@ -103,17 +102,19 @@ pub type Navigator<D: Owned + Copy, R: Owned + Copy> {
   claim every id: ScreenId {
     if @guarded.has(id) { @layout.tally(:screen(id)) > 0 }
   }
-  claim if @held is some(held) { identical(held.plan.start, @layout) }
-  claim if @held is some(held) { @layout.tally(:exactly(held.question.screen)) > 0 }
-  claim if @held is some(held) {
-    held.plan.layout.is_whole() and held.question.id.number + 1 == @asked
+  claim if @waiting is some(waiting) { identical(waiting.plan.start, @layout) }
+  claim if @waiting is some(waiting) { @layout.tally(:exactly(waiting.question.screen)) > 0 }
+  claim if @waiting is some(waiting) {
+    waiting.plan.layout.is_whole() and waiting.question.id.number + 1 == @next_question
   }
-  claim if @held is some(held) { tally(held.plan.left, :exactly(held.question.screen)) > 0 }
+  claim if @waiting is some(waiting) {
+    tally(waiting.plan.left, :exactly(waiting.question.screen)) > 0
+  }
 
   // A yes only stands for a guarded screen that would leave, and that isn't being asked.
-  claim if @held is some(held) {
-    may_have_agreed(held.agreed, held.plan, @guarded)
-      and not held.agreed.has(held.question.screen.id)
+  claim if @waiting is some(waiting) {
+    may_have_agreed(waiting.agreed, waiting.plan, @guarded)
+      and not waiting.agreed.has(waiting.question.screen.id)
   }
 
   // This holds from `new` or `restore` on. It isn't a claim on every value, since an importer that
@@ -138,7 +139,7 @@ pub fn Navigator.new(roots: [D]) -> Navigator<D, R> fails Problem {
   }
 
   claim if succeeds {
-    result.selected_tab() == 0 and result.guarded.is_empty() and result.held is none
+    result.selected_tab() == 0 and result.guarded.is_empty() and result.waiting is none
   }
 
   layout = Layout<D> {}
@@ -189,24 +190,24 @@ pub fn Navigator.selected_tab(self) -> Size {
 }
 
 // Takes the steps in order, as one navigation. If any of them is impossible, none is taken. If
-// they would remove a guarded screen, they're held until `answer` is called.
+// they would remove a guarded screen, they wait until `answer` is called.
 //
-// This fails with `busy` while another navigation is held. To replace that one, answer no first.
+// This fails with `busy` while another navigation waits. To replace that one, answer no first.
 pub fn Navigator.navigate(edit self, steps: [Step<D, R>]) -> Report<D, R> fails Problem {
   // It can only run out of numbers for screens or questions.
   claim never panics except [next_number]
   claim terminates
 
-  claim if old @held is not none { fails :busy }
+  claim if old @waiting is not none { fails :busy }
   claim if fails { identical(self, old self) }
-  claim if old @held is none and plan_for(old @layout, steps) returns plan {
-    succeeds and @holds_or_did(plan, old self, result)
+  claim if old @waiting is none and plan_for(old @layout, steps) returns plan {
+    succeeds and @waits_or_did(plan, old self, result)
   }
 
   // It's accepted exactly when every step is possible, and otherwise names the first problem.
   spec asked_for = after_steps((old @layout).course(), steps)
-  claim if old @held is none and asked_for succeeds { succeeds }
-  claim if old @held is none and asked_for fails problem { fails problem }
+  claim if old @waiting is none and asked_for succeeds { succeeds }
+  claim if old @waiting is none and asked_for fails problem { fails problem }
 
   claim if succeeds { plan_for(old @layout, steps) returns _ }
   claim if succeeds {
@@ -216,13 +217,13 @@ pub fn Navigator.navigate(edit self, steps: [Step<D, R>]) -> Report<D, R> fails 
   // A new navigation starts with nobody's consent.
   claim if succeeds { @heeds_guards(old self, result, _ => false) }
 
-  if @held is not none { fail :busy }
+  if @waiting is not none { fail :busy }
   @ask_or_commit(plan_for(@layout, steps), steps, Set())
 }
 
 // Carries out a plan. Nothing else opens, closes or moves a screen.
 fn Navigator.commit(edit self, take plan: Plan<D, R>) -> Report<D, R> {
-  proved require plan.layout.is_whole() and identical(plan.start, @layout) and @held is none
+  proved require plan.layout.is_whole() and identical(plan.start, @layout) and @waiting is none
 
   claim every id: ScreenId {
     @is_guarded(id)
@@ -258,7 +259,7 @@ fn next_number(number: Size) -> Size {
 // The claims are written in terms of these definitions, which are never compiled.
 
 // Whether a call either kept all of a plan for later, or carried all of it out.
-spec fn Navigator.holds_or_did(
+spec fn Navigator.waits_or_did(
   self,
   plan: Plan<D, R>,
   before: Navigator<D, R>,
@@ -266,10 +267,10 @@ spec fn Navigator.holds_or_did(
 ) -> Bool {
   match report.status {
     :waiting(question) => @did_nothing(before, report)
-      and @held is some(held)
-      and identical(held.plan, plan)
-      and identical(held.question, question)
-    :done => @held is none
+      and @waiting is some(waiting)
+      and identical(waiting.plan, plan)
+      and identical(waiting.question, question)
+    :done => @waiting is none
       and identical(@layout, plan.layout)
       and identical(report.entered, plan.entered)
       and identical(report.left, plan.left)

@@ -74,17 +74,23 @@ fn Save.to_navigator(self) -> Navigator<D, R> fails RestoreProblem {
   open = checked_ids(screens, layout.opened)
   guarded = set_within(@guarded, open)
     else fail :breaks_rules("a guard is repeated, or is on a screen that isn't open")
-  asked = Size.of(@next_question) else fail :breaks_rules("the next question's id is out of range")
+  next_question =
+    Size.of(@next_question) else fail :breaks_rules("the next question's id is out of range")
   prove every navigator: Navigator<D, R> {
-    if @describes(navigator) and navigator.has_steps_of_plan() and @waiting is some(waiting) {
-      waiting.is_sound(layout, guarded.keys(), asked)
+    if @describes(navigator) and navigator.has_steps_of_plan() and @waiting is some(saved) {
+      saved.can_be_restored(layout, guarded.keys(), next_question)
     }
   } by {
-    held_is_sound(self, navigator)
+    waiting_can_be_restored(self, navigator)
   }
 
-  held = if @waiting is some(waiting) { waiting.to_held(layout, guarded, asked) } else { none }
-  Navigator { layout, guarded, held, asked }
+  waiting = if @waiting is some(saved) {
+    saved.to_navigation(layout, guarded, next_question)
+  } else {
+    none
+  }
+
+  Navigator { layout, guarded, waiting, next_question }
 }
 
 fn Save.to_layout(self) -> Layout<D> fails RestoreProblem {
@@ -150,12 +156,16 @@ fn set_within(ids: [ScreenId], allowed: Set<ScreenId>) -> Set<ScreenId>? {
   set
 }
 
-// Plans the navigation again. That gives the plan that was held, since the layout is the same.
-fn Waiting.to_held(self, layout: Layout<D>, guarded: Set<ScreenId>, asked: Size) -> Held<D, R>
-    fails RestoreProblem {
+// Plans the navigation again. That gives the plan that it had, since the layout is the same.
+fn Waiting.to_navigation(
+  self,
+  layout: Layout<D>,
+  guarded: Set<ScreenId>,
+  next_question: Size,
+) -> WaitingNavigation<D, R> fails RestoreProblem {
   proved require layout.is_whole()
 
-  claim if @is_sound(layout, guarded.keys(), asked) { succeeds }
+  claim if @can_be_restored(layout, guarded.keys(), next_question) { succeeds }
   claim if succeeds {
     @describes(result) and is_plan_for(layout, @steps, result.plan)
   }
@@ -164,7 +174,7 @@ fn Waiting.to_held(self, layout: Layout<D>, guarded: Set<ScreenId>, asked: Size)
     identical(result.plan.start, layout)
       and result.plan.layout.is_whole()
       and layout.tally(:exactly(result.question.screen)) > 0
-      and result.question.id.number + 1 == asked
+      and result.question.id.number + 1 == next_question
   }
 
   claim if succeeds {
@@ -173,7 +183,7 @@ fn Waiting.to_held(self, layout: Layout<D>, guarded: Set<ScreenId>, asked: Size)
       and not result.agreed.has(result.question.screen.id)
   }
 
-  if @question.number + 1 != asked {
+  if @question.number + 1 != next_question {
     fail :breaks_rules("the open question isn't the last one that was asked")
   }
 
@@ -194,7 +204,7 @@ fn Waiting.to_held(self, layout: Layout<D>, guarded: Set<ScreenId>, asked: Size)
   agreed = set_within(@agreed, leaving.filter(id => guarded.has(id) and id != @about))
     else fail :breaks_rules("a yes is repeated, or is from a screen that can't have given it")
 
-  Held { plan, steps: @steps, agreed, question: Question { id: @question, screen } }
+  WaitingNavigation { plan, steps: @steps, agreed, question: Question { id: @question, screen } }
 }
 
 fn ids_of<D: Owned + Copy>(screens: [Screen<D>]) -> Set<ScreenId> {
@@ -227,12 +237,17 @@ fn has_ids_for<D: Owned + Copy, R: Owned + Copy>(steps: [Step<D, R>], opened: Si
 }
 
 // Whether a navigation could be waiting like this, with these screens and guards.
-spec fn Waiting.is_sound(self, layout: Layout<D>, guarded: [ScreenId], asked: Int) -> Bool {
+spec fn Waiting.can_be_restored(
+  self,
+  layout: Layout<D>,
+  guarded: [ScreenId],
+  next_question: Int,
+) -> Bool {
   opaque
 
   after_steps(layout.course(), @steps) returns course
     and layout.opened + openings_in(@steps).size <= Size.largest()
-    and @question.number + 1 == asked
+    and @question.number + 1 == next_question
     and @about.number < layout.opened
     and tally(course.left, :screen(@about)) > 0
     and @agreed.all_distinct(id => id)

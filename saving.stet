@@ -23,8 +23,11 @@ Save<D: Json + Owned + Copy, R: Json + Owned + Copy> is Json
 // `stet add` can't prove std's JSON code for a record of types that it doesn't know.
 type RawSave = Save<RawJson, RawJson>
 
-// A held navigation is saved as its steps and not its plan, so that no save can hold a plan that
-// steps couldn't lead to.
+// The saved form of a WaitingNavigation, in a save's field `waiting`. It has the steps and not the
+// plan, so that no save can hold a plan that steps couldn't lead to.
+//
+// Don't rename this, or any other type in a Save. Apps have recorded them by name with
+// `stet accept`, and each app's next release would be stopped.
 data Waiting<D: Owned + Copy, R: Owned + Copy> {
   steps: List<Step<D, R>>,
   question: QuestionId,
@@ -52,12 +55,12 @@ fn Navigator.to_save(self) -> Save<D, R> {
     selected_tab: @selected_tab(),
     guarded: @guarded.keys(),
     next_screen: @layout.opened,
-    next_question: @asked,
-    waiting: @held.map(held => Waiting {
-      steps: held.steps,
-      question: held.question.id,
-      about: held.question.screen.id,
-      agreed: held.agreed.keys(),
+    next_question: @next_question,
+    waiting: @waiting.map(waiting => Waiting {
+      steps: waiting.steps,
+      question: waiting.question.id,
+      about: waiting.question.screen.id,
+      agreed: waiting.agreed.keys(),
     }),
   }
 }
@@ -76,11 +79,11 @@ fn Save.map<D, R, D2: Owned + Copy, R2: Owned + Copy, E>(
     guarded: @guarded,
     next_screen: @next_screen,
     next_question: @next_question,
-    waiting: @waiting.map(waiting => Waiting {
-      steps: waiting.steps.map(step => step.map(destination_of, result_of)),
-      question: waiting.question,
-      about: waiting.about,
-      agreed: waiting.agreed,
+    waiting: @waiting.map(saved => Waiting {
+      steps: saved.steps.map(step => step.map(destination_of, result_of)),
+      question: saved.question,
+      about: saved.about,
+      agreed: saved.agreed,
     }),
   }
 }
@@ -122,17 +125,17 @@ spec fn Save.describes(self, navigator: Navigator<D, R>) -> Bool {
     and @selected_tab == navigator.layout.selected_tab
     and @next_screen == navigator.layout.opened
     and @guarded == navigator.guarded.keys()
-    and @next_question == navigator.asked
-    and if @waiting is some(waiting) {
-      navigator.held is some(held) and waiting.describes(held)
+    and @next_question == navigator.next_question
+    and if @waiting is some(saved) {
+      navigator.waiting is some(waiting) and saved.describes(waiting)
     } else {
-      navigator.held is none
+      navigator.waiting is none
     }
 }
 
-spec fn Waiting.describes(self, held: Held<D, R>) -> Bool {
-  identical(@steps, held.steps)
-    and @question == held.question.id
-    and @about == held.question.screen.id
-    and @agreed == held.agreed.keys()
+spec fn Waiting.describes(self, waiting: WaitingNavigation<D, R>) -> Bool {
+  identical(@steps, waiting.steps)
+    and @question == waiting.question.id
+    and @about == waiting.question.screen.id
+    and @agreed == waiting.agreed.keys()
 }

@@ -1,10 +1,10 @@
-// Changes an open screen's destination in place. A held navigation has its own copies of the open
-// screens, so those change too, and its plan stays the one that its steps lead to.
+// Changes an open screen's destination in place. A waiting navigation has its own copies of the
+// open screens, so those change too, and its plan stays the one that its steps lead to.
 
 part of navstack
 
 // Gives an open screen a new destination at once, even if it's covered or hidden, or a navigation
-// is held. The screen keeps its id, ticket, guard and place, and no guard is asked.
+// is waiting. The screen keeps its id, ticket, guard and place, and no guard is asked.
 pub fn Navigator.set_destination(edit self, screen: ScreenId, destination: D) fails Problem {
   claim never panics
   claim terminates
@@ -15,16 +15,16 @@ pub fn Navigator.set_destination(edit self, screen: ScreenId, destination: D) fa
     identical(@layout, (old @layout).updated(screen, destination))
   }
 
-  claim identical(@guarded, old @guarded) and @asked == old @asked
+  claim identical(@guarded, old @guarded) and @next_question == old @next_question
 
   // The same navigation waits on the same question, with the same yeses.
-  claim identical(@held?.steps, (old @held)?.steps)
-    and identical(@held?.agreed, (old @held)?.agreed)
-  claim if succeeds and old @held is some(before) {
-    @held is some(held)
-      and held.question.id == before.question.id
-      and identical(held.question.screen, before.question.screen.updated(screen, destination))
-      and held.plan.is_update_of(before.plan, screen, destination)
+  claim identical(@waiting?.steps, (old @waiting)?.steps)
+    and identical(@waiting?.agreed, (old @waiting)?.agreed)
+  claim if succeeds and old @waiting is some(before) {
+    @waiting is some(waiting)
+      and waiting.question.id == before.question.id
+      and identical(waiting.question.screen, before.question.screen.updated(screen, destination))
+      and waiting.plan.is_update_of(before.plan, screen, destination)
   }
 
   if @layout.find(open => open.id == screen) is none { fail :not_open }
@@ -32,14 +32,16 @@ pub fn Navigator.set_destination(edit self, screen: ScreenId, destination: D) fa
   prove screen.number < @layout.opened
   proof update_repeats_nothing(@layout, screen, destination)
   @layout.update(screen, destination)
-  if edit @held is some(held) {
-    spec plan = held.plan
-    spec asked = held.question.screen
-    held.plan.update(screen, destination)
-    held.question.screen.update(screen, destination)
-    proof plan_survives_update(before.layout, held.steps, plan, held.plan, screen, destination)
-    proof update_keeps_screen(plan.left, asked, screen, destination)
-    prove @layout.tally(:exactly(held.question.screen)) > 0
+  if edit @waiting is some(waiting) {
+    spec plan = waiting.plan
+    spec in_question = waiting.question.screen
+    waiting.plan.update(screen, destination)
+    waiting.question.screen.update(screen, destination)
+    proof plan_survives_update(
+      before.layout, waiting.steps, plan, waiting.plan, screen, destination,
+    )
+    proof update_keeps_screen(plan.left, in_question, screen, destination)
+    prove @layout.tally(:exactly(waiting.question.screen)) > 0
   }
 }
 

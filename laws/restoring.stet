@@ -25,8 +25,8 @@ internal fn restoring_changes_nothing(app: App) -> ProofOnly<Bool> {
   prove identical(save, app.to_save())
   again = save.to_navigator() catch _ { return proof_only(false) }
   prove identical(again.layout, app.layout)
-  prove identical(again.held?.steps, app.held?.steps)
-  if again.held is some(one) and app.held is some(other) {
+  prove identical(again.waiting?.steps, app.waiting?.steps)
+  if again.waiting is some(one) and app.waiting is some(other) {
     prove one.plan.does_the_same_as(other.plan)
     prove tally(one.plan.left, :screen(one.question.screen.id)) == 1
     prove one.plan.left.has(other.question.screen)
@@ -36,13 +36,13 @@ internal fn restoring_changes_nothing(app: App) -> ProofOnly<Bool> {
   proof_only(
     identical(again.layout, app.layout)
       and again.guarded.keys() == app.guarded.keys()
-      and again.asked == app.asked
-      and (if again.held is some(one) and app.held is some(other) {
+      and again.next_question == app.next_question
+      and (if again.waiting is some(one) and app.waiting is some(other) {
         one.plan.does_the_same_as(other.plan)
       })
-      and identical(again.held?.steps, app.held?.steps)
-      and identical(again.held?.question, app.held?.question)
-      and again.held?.agreed.keys() == app.held?.agreed.keys()
+      and identical(again.waiting?.steps, app.waiting?.steps)
+      and identical(again.waiting?.question, app.waiting?.question)
+      and again.waiting?.agreed.keys() == app.waiting?.agreed.keys()
   )
 }
 

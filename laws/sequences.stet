@@ -51,10 +51,10 @@ internal fn navigation_is_whole(
     invariant match report.status {
       :done => has_followed(app, report, course, steps)
       :waiting(_) => identical(app.layout, before)
-        and app.held is some(held)
-        and identical(held.plan.course(), course)
-        and identical(held.plan.openings(), openings_in(steps))
-        and identical(results_in(held.plan.settled), results_given(steps))
+        and app.waiting is some(waiting)
+        and identical(waiting.plan.course(), course)
+        and identical(waiting.plan.openings(), openings_in(steps))
+        and identical(results_in(waiting.plan.settled), results_given(steps))
       :refused | :ignored => identical(app.layout, before)
     }
 

@@ -1,4 +1,4 @@
-// Why an update leaves a held navigation sound. Its plan still accounts for every screen, and is
+// Why an update leaves a waiting navigation sound. Its plan still accounts for every screen, and is
 // still the one that its steps lead to, since no step looks at an open screen's destination.
 
 part of navstack
@@ -115,7 +115,7 @@ proof fn update_is_accounted_for<D: Owned + Copy, R: Owned + Copy>(
   }
 }
 
-// Updating a held plan gives what planning its steps again would.
+// Updating a waiting navigation's plan gives what planning its steps again would.
 proof fn plan_survives_update<D: Owned + Copy, R: Owned + Copy>(
   layout: Layout<D>,
   steps: [Step<D, R>],

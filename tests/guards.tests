@@ -133,7 +133,7 @@ test "a guard that was turned off stays off if the navigation is refused" {
   expect app.navigate([:dismiss]).outcome(ticket) == :canceled
 }
 
-test "a held navigation issues its ticket when it happens" {
+test "a waiting navigation issues its ticket when it happens" {
   var app = with_two_guards()
   photo = asked(app.navigate([:dismiss, :push(to("picker", wants_result: true))]), "photo")
   expect app.answer(photo.id, :yes).ticket() is some(ticket) and app.current().ticket == ticket
@@ -150,7 +150,7 @@ test "a guard can be turned on and off while its screen is open" {
   expect app.set_guard(form, true) fails :not_open
 }
 
-test "a held navigation follows changes to the guards" {
+test "a waiting navigation follows changes to the guards" {
   var app = with_two_guards()
   photo = asked(app.navigate([:dismiss, :back]), "photo")
   app.set_guard(app.current().id, true)

@@ -1,5 +1,5 @@
 // Compares the package with a slow model, over generated calls. The model keeps one flat list of
-// screens, and works a held navigation out again from its steps at each answer.
+// screens, and works a waiting navigation out again from its steps at each answer.
 import navstack { Navigator, Outcome, Problem, QuestionId, Report, Screen, Step, Ticket, to }
 import random
 
