@@ -147,6 +147,26 @@ fn Navigator.ask_or_commit(
   Report { status: :waiting(question) }
 }
 
+// Whether a navigation may be waiting in a navigator with these screens, guards and next question.
+spec fn WaitingNavigation.is_sound(
+  self,
+  layout: Layout<D>,
+  guarded: Set<ScreenId>,
+  next_question: Int,
+) -> Bool {
+  // The plan starts from the screens that are open, and leaves a screen to show.
+  identical(@plan.start, layout)
+    and @plan.layout.is_whole()
+    // The question is the last one that was asked.
+    and @question.id.number + 1 == next_question
+    // It's about a screen that's open, just as the question shows it, and that would leave.
+    and layout.tally(:exactly(@question.screen)) > 0
+    and tally(@plan.left, :exactly(@question.screen)) > 0
+    // A yes only stands for a guarded screen that would leave, and that isn't being asked.
+    and may_have_agreed(@agreed, @plan, guarded)
+    and not @agreed.has(@question.screen.id)
+}
+
 // Whether the steps that a save would hold are those of the waiting navigation's plan, if any.
 spec fn Navigator.has_steps_of_plan(self) -> Bool {
   if @waiting is some(waiting) { is_plan_for(@layout, waiting.steps, waiting.plan) } else { true }

@@ -102,23 +102,10 @@ pub type Navigator<D: Owned + Copy, R: Owned + Copy> {
   claim every id: ScreenId {
     if @guarded.has(id) { @layout.tally(:screen(id)) > 0 }
   }
-  claim if @waiting is some(waiting) { identical(waiting.plan.start, @layout) }
-  claim if @waiting is some(waiting) { @layout.tally(:exactly(waiting.question.screen)) > 0 }
-  claim if @waiting is some(waiting) {
-    waiting.plan.layout.is_whole() and waiting.question.id.number + 1 == @next_question
-  }
-  claim if @waiting is some(waiting) {
-    tally(waiting.plan.left, :exactly(waiting.question.screen)) > 0
-  }
+  claim if @waiting is some(waiting) { waiting.is_sound(@layout, @guarded, @next_question) }
 
-  // A yes only stands for a guarded screen that would leave, and that isn't being asked.
-  claim if @waiting is some(waiting) {
-    may_have_agreed(waiting.agreed, waiting.plan, @guarded)
-      and not waiting.agreed.has(waiting.question.screen.id)
-  }
-
-  // This holds from `new` or `restore` on. It isn't a claim on every value, since an importer that
-  // relies on those has to prove them again, and can't prove this one.
+  // This holds from `new` or `restore` on. It isn't part of `is_sound`, since an importer that
+  // relies on the claims above has to prove them again, and can't prove this one.
   claim every pub method {
     if (old self).has_steps_of_plan() { @has_steps_of_plan() }
   }

@@ -70,17 +70,8 @@ fn plan_for<D: Owned + Copy, R: Owned + Copy>(layout: Layout<D>, steps: [Step<D,
   claim if succeeds { result.layout.is_whole() and identical(result.start, layout) }
 
   // The plan holds just what the steps ask for, and it only fails where one of them is impossible.
-  claim if succeeds {
-    after_steps(layout.course(), steps) returns course and identical(result.course(), course)
-  }
-
+  claim if succeeds { is_plan_for(layout, steps, result) }
   claim if fails problem { after_steps(layout.course(), steps) fails problem }
-
-  // Each screen gets a ticket and a guard exactly if its own step asked for them.
-  claim if succeeds { identical(result.openings(), openings_in(steps)) }
-
-  // The results that are delivered are exactly those that the steps give, each to its own ticket.
-  claim if succeeds { identical(results_in(result.settled), results_given(steps)) }
 
   // It uses no more numbers than the steps open screens.
   claim before next_number(number) { number < layout.opened + openings_in(steps).size }
@@ -298,7 +289,9 @@ spec fn is_plan_for<D: Owned + Copy, R: Owned + Copy>(
 
   after_steps(layout.course(), steps) returns course
     and identical(plan.course(), course)
+    // Each screen gets a ticket and a guard exactly if its own step asked for them.
     and identical(plan.openings(), openings_in(steps))
+    // The results that are delivered are exactly those that the steps give, each to its own ticket.
     and identical(results_in(plan.settled), results_given(steps))
 }
 

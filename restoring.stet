@@ -170,18 +170,7 @@ fn Waiting.to_navigation(
     @describes(result) and is_plan_for(layout, @steps, result.plan)
   }
 
-  claim if succeeds {
-    identical(result.plan.start, layout)
-      and result.plan.layout.is_whole()
-      and layout.tally(:exactly(result.question.screen)) > 0
-      and result.question.id.number + 1 == next_question
-  }
-
-  claim if succeeds {
-    tally(result.plan.left, :exactly(result.question.screen)) > 0
-      and may_have_agreed(result.agreed, result.plan, guarded)
-      and not result.agreed.has(result.question.screen.id)
-  }
+  claim if succeeds { result.is_sound(layout, guarded, next_question) }
 
   if @question.number + 1 != next_question {
     fail :breaks_rules("the open question isn't the last one that was asked")
@@ -236,7 +225,10 @@ fn has_ids_for<D: Owned + Copy, R: Owned + Copy>(steps: [Step<D, R>], opened: Si
   true
 }
 
-// Whether a navigation could be waiting like this, with these screens and guards.
+// What a save has to hold for `to_navigation` to succeed. This repeats much of
+// `WaitingNavigation.is_sound`, which can't be asked of a save, since that has ids and steps where
+// a navigator has screens and a plan. `waiting_can_be_restored` proves that one follows from the
+// other.
 spec fn Waiting.can_be_restored(
   self,
   layout: Layout<D>,

@@ -52,9 +52,7 @@ internal fn navigation_is_whole(
       :done => has_followed(app, report, course, steps)
       :waiting(_) => identical(app.layout, before)
         and app.waiting is some(waiting)
-        and identical(waiting.plan.course(), course)
-        and identical(waiting.plan.openings(), openings_in(steps))
-        and identical(results_in(waiting.plan.settled), results_given(steps))
+        and is_plan_for(before, steps, waiting.plan)
       :refused | :ignored => identical(app.layout, before)
     }
 
