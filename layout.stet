@@ -43,6 +43,10 @@ fn Layout.front(self) -> Size {
   if @has_flow() { @stacks.size - 1 } else { @selected_tab }
 }
 
+// Use this in place of `@stacks[stack]` where only a claim or a `proved require` shows that the
+// stack exists. An importer's release has to prove every index, and may not use those, so a plain
+// index there would get it refused. test/guards_need_no_claims.sh catches one. Claims can index
+// freely.
 fn Layout.stack(self, stack: Size) -> edit List<Screen<D>> {
   @stacks.get(stack) else panic("only a tab or an open flow is looked up")
 }

@@ -118,10 +118,7 @@ fn Plan.apply(edit self, step: Step<D, R>) fails Problem {
       @close_top(front, :canceled)
       @open(front, opening)
     }
-    :back => {
-      top = Size.of(@layout.stack(front).size - 1) else panic("no tab or flow is empty")
-      @close(front, top, :canceled)
-    }
+    :back => @close(front, :canceled)
     :back_to(id) => {
       Position { stack, height } = @layout.find(screen => screen.id == id) else fail :not_open
       if stack < @layout.tab_count { @layout.selected_tab = stack }
@@ -132,7 +129,7 @@ fn Plan.apply(edit self, step: Step<D, R>) fails Problem {
       Position { stack, height } =
         @layout.find(screen => screen.ticket == ticket) else fail :not_open
       @uncover(stack, height)
-      @close(stack, height, :returned(value))
+      @close(stack, :returned(value))
     }
     :dismiss => {
       if not @layout.has_flow() { fail :no_flow }
@@ -190,16 +187,20 @@ fn Plan.reset(edit self, roots: [D]) fails Problem {
 }
 
 // Closes the screen that's on top of its stack, and its flow if that leaves it empty.
-fn Plan.close(edit self, stack: Size, height: Size, take outcome: Outcome<R>) fails Problem {
-  proved require stack < @layout.stacks.size and height == @layout.stacks[stack].size - 1
+fn Plan.close(edit self, stack: Size, take outcome: Outcome<R>) fails Problem {
+  proved require stack < @layout.stacks.size and @layout.stacks[stack].size > 0
 
-  if height == 0 and stack < @layout.tab_count { fail :at_root }
+  is_only_screen = @layout.stack(stack).size == 1
+  if is_only_screen and stack < @layout.tab_count { fail :at_root }
   @close_top(stack, outcome)
-  if height == 0 { @keep_stacks(stack) }
+  if is_only_screen { @keep_stacks(stack) }
 }
 
 // Closes whatever covers a screen. Flows cover the selected tab, and none of the others.
 fn Plan.uncover(edit self, stack: Size, height: Size) {
+  // This is a plain `require` because `stack + 1` and `height + 1` below have to fit in a Size, and
+  // a release that doesn't use the claims can't learn that from a `proved require`. Both callers
+  // prove it from what `find` returns, so it's never tested.
   require stack < @layout.stacks.size and height < @layout.stacks[stack].size
   proved require @layout.is_whole()
 
