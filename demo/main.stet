@@ -27,11 +27,23 @@ data SavedShop { navigator: Text, address: Text? }
 
 SavedShop is Json { is_saved = true }
 
-// This names the file as it was given, where an io.Error might name its lock or a link's target.
-type CantSave { file: Path, reason: system.FsError }
+// Why a run can't use its file. Each names the file as it was given, where an io.Error might name
+// its lock or a link's target.
+type FileProblem = in_use(Path) | cant_resume(Path, Text) | cant_save(Path, system.FsError)
 
-CantSave is Shown {
-  fn text(self) -> LogLine { "can't save to {quoted_line(@file.display())}: {@reason}" }
+// Each message escapes the name, so that it stays one line. They quote it differently only because
+// each keeps the exact text that it first had, which people's scripts may match.
+FileProblem is Shown {
+  fn text(self) -> LogLine {
+    match self {
+      // The name is never quoted.
+      :in_use(file) => "{system.unquoted_line(file.display())} is in use by another run"
+      // It's quoted unless it's a plain word, such as shop.json.
+      :cant_resume(file, reason) => "can't resume from {file}: {system.unquoted_line(reason)}"
+      // It's always quoted.
+      :cant_save(file, reason) => "can't save to {quoted_line(file.display())}: {reason}"
+    }
+  }
 }
 
 const help =
@@ -123,6 +135,7 @@ fn Shop.new() -> Shop {
   Shop { navigator: Navigator<Page, Reply>.new([:catalog, :account]) }
 }
 
+// Starts a new shop if the file doesn't exist.
 fn Shop.resume(file: Path) -> Shop {
   text = io.read(file) catch io.Error { reason: :missing, .. } { return Shop.new() }
   saved = json.decode_saved<SavedShop>(text)
@@ -132,57 +145,56 @@ fn Shop.resume(file: Path) -> Shop {
 // A kill leaves the old file or the new one, and never a part.
 fn Shop.save(self, file: Path) {
   text = json.encode(SavedShop { navigator: @navigator.save(), address: @address })
-  io.save(file, text) catch problem { fail CantSave { file, reason: problem.reason } }
+  io.save(file, text) catch problem { fail FileProblem.cant_save(file, problem.reason) }
 }
 
-// Keeps other runs off a file until the result is dropped, or fails with `busy`. Each save replaces
-// the file, so the lock is on another beside it. That's named by a hash, so that its name is never
-// too long, or one that a user would give to a second shop.
+// Keeps other runs off a file until the result is dropped. Each save replaces the file, so the lock
+// is on another beside it. That's named by a hash, so that its name is never too long, or one that
+// a user would give to a second shop.
 fn reserve(file: Path) -> io.File {
   file_details.with_parent(file_details.resolve_link(file), (folder, name) => {
     lock_file = folder.open_to_write(".shop-{codec.hex(sha256.sha256(name))}.lock", durable: false)
     lock_file.lock(wait: 0s)
     lock_file
-  })
+  }) catch io.Error { reason, .. } {
+    if reason is :busy { fail FileProblem.in_use(file) }
+    fail FileProblem.cant_save(file, reason)
+  }
 }
 
-fn main() -> u8 {
-  // A failure that left here would be printed with a stack trace.
-  claim succeeds
-
-  file: Path? = match Env.args() {
-    [] => none
-    [name] => "{name}"
-    else => return io.report(2, "usage: shop [FILE]")
-  }
-
-  _lock = if file is some(path) {
-    reserve(path) catch io.Error { reason, .. } {
-      if reason is not :busy { return io.report(1, "{CantSave { file: path, reason }}") }
-      return io.report(1, "{system.unquoted_line(path.display())} is in use by another run")
-    }
-  } else {
-    none
-  }
-
-  var shop = Shop.new()
-  if file is some(path) {
-    shop = Shop.resume(path) catch problem {
-      return io.report(1, "can't resume from {path}: {system.unquoted_line("{problem}")}")
-    }
-  }
-
+// Answers each line of the input, until it ends.
+fn run<E>(take shop: Shop, save: fn(Shop) fails E) {
   Console.print(help)
   Console.print(shop.prompt())
   io.each_stdin_line(f: line => {
     shop.command(line.utf8_lossy().words().list()) catch problem { shop.output.push("  {problem}") }
 
     // If an order were announced first, a kill here would let it be placed again.
-    if file is some(path) { shop.save(path) }
+    save(shop)
     for said in shop.output { Console.print(said) }
     shop.output.clear()
     Console.print(shop.prompt())
-  }) catch problem {
+  })
+}
+
+// The lock comes first, so that no other run can change the file once it has been read.
+fn run_on_file(file: Path) {
+  _lock = reserve(file)
+  resumed = Shop.resume(file) catch problem { fail FileProblem.cant_resume(file, "{problem}") }
+  run(resumed, save: shop => shop.save(file))
+}
+
+fn main() -> u8 {
+  // A failure that left here would be printed with a stack trace.
+  claim succeeds
+
+  {
+    match Env.args() {
+      [] => run(Shop.new(), save: _ => {})
+      [name] => run_on_file("{name}")
+      else => return io.report(2, "usage: shop [FILE]")
+    }
+  } catch problem {
     return io.report(1, "{problem}")
   }
 
