@@ -60,7 +60,7 @@ fn Save.to_navigator(self) -> Navigator<D, R> fails RestoreProblem {
 
   claim if succeeds { @describes(result) and result.has_steps_of_plan() }
 
-  // It's only refused if no navigator that keeps the rules would be saved like this.
+  // It's only rejected if no navigator that keeps the rules would be saved like this.
   claim every navigator: Navigator<D, R> {
     if @describes(navigator) and navigator.has_steps_of_plan() { succeeds }
   }

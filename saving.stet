@@ -5,7 +5,7 @@ part of navstack
 const save_version = 1
 
 // The form of a save, which README.md shows. Its numbers are Ints, so that one that's out of range
-// is read, and then refused for the rule that it breaks.
+// is read, and then rejected for the rule that it breaks.
 data Save<D: Owned + Copy, R: Owned + Copy> {
   navstack_version: Int,
   tabs: List<List<Screen<D>>>,

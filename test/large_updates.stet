@@ -1,5 +1,6 @@
 // Each of 10,000 open screens is updated, however they're arranged, while a navigation waits.
 import navstack { Navigator, Step, to }
+import /tests/listing { open_screens }
 
 type App = Navigator<Text, Int>
 
@@ -11,13 +12,13 @@ data Lost {}
 fn update_all(name: Str, take app: App, step: Step<Text, Int>) {
   app.set_guard(app.current().id, true)
   :waiting(question) = app.navigate([step]).status else panic("the current screen is guarded")
-  open = (app.tabs() + app.flows()).flat_map(stack => stack)
+  open = open_screens(app)
   start = Clock.monotonic()
   for screen in open { app.set_destination(screen.id, "new {screen.destination}") }
   Console.print("{name}: each update took {(Clock.monotonic() - start) / open.size}")
 
   report = app.answer(question.id, :yes)
-  now = (app.tabs() + app.flows()).flat_map(stack => stack) + report.left
+  now = open_screens(app) + report.left
   if now.count(screen => screen.destination.starts_with("new ")) != open.size { fail Lost {} }
 }
 

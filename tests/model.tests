@@ -2,6 +2,7 @@
 // screens, and works a waiting navigation out again from its steps at each answer.
 import navstack { Navigator, Outcome, Problem, QuestionId, Report, Screen, Step, Ticket, to }
 import random
+import ./listing { open_screens }
 
 // Each opening gets a new number as its destination. The model knows the screen by that name from
 // then on, so it needs no ids.
@@ -114,7 +115,7 @@ fn Pair.new() -> Pair {
   var world = World { pages: [] }
   world.pages =
     [0, 1].map(name => Page { name, tab: name, depth: 0, has_ticket: false, is_guarded: false })
-  Pair { app, world, seen: app.tabs().flat_map(stack => stack) }
+  Pair { app, world, seen: open_screens(app) }
 }
 
 // How the package should give a screen now.
@@ -183,7 +184,7 @@ fn Pair.check_state(self) {
   expect @app.question()?.screen == @request?.asking.map(name => @shown(name))
   expect @app.question()?.id == if @request is none { none } else { @questions.last() }
 
-  open = (@app.tabs() + @app.flows()).flat_map(stack => stack)
+  open = open_screens(@app)
   expect open.size == @world.pages.size
   for screen in @seen {
     is_open = open.any(other => other.id == screen.id)

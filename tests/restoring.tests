@@ -1,6 +1,7 @@
 import json { Json }
 import navstack { Navigator, Report, Settlement, to }
 import ./helpers { App, asked, names, picture, reread, ticket_from }
+import ./listing { open_screens }
 import ./samples { Sending, sending, shopping }
 
 fn restored(app: App) -> App {
@@ -25,7 +26,7 @@ test "a restored navigator has the same screens, ids, tickets and guards" {
   var app = restored(sample.app)
   expect picture(app) == "catalog kettle [account orders] (checkout address)"
   expect app.tabs() == sample.app.tabs() and app.flows() == sample.app.flows()
-  open = (app.tabs() + app.flows()).flat_map(stack => stack)
+  open = open_screens(app)
   expect names(open.filter(screen => app.is_guarded(reread(screen.id)))) == "checkout"
 
   address = reread(sample.address)

@@ -1,9 +1,10 @@
 // Texts that can't be restored. Applications show the messages to people, so those are checked too.
 import navstack { Navigator, QuestionId, Report, RestoreProblem, to }
 import ./helpers { App }
+import ./listing { open_screens }
 import ./samples { sending, shopping }
 
-fn refusal(text: Str) -> RestoreProblem {
+fn problem_with(text: Str) -> RestoreProblem {
   _ = App.restore(text) catch problem { return problem }
   panic("the text was restored")
 }
@@ -15,14 +16,17 @@ fn edited(app: App, before: Str, after: Str) -> Text {
 
 test "other text isn't a save" {
   text = each("", "[]", "junk", `{}`, `{"version":2}`, `{"navstack_version":1}`)
-  expect refusal(text) is :not_a_save(_)
-  expect "{refusal("[]")}" == "this isn't a save of this app's screens: must be an object"
+  expect problem_with(text) is :not_a_save(_)
+  expect "{problem_with("[]")}" == "this isn't a save of this app's screens: must be an object"
 }
 
 test "a save that's cut off, or has more after it, isn't a save" {
   text = sending().app.save()
-  for size in 0..text.size { expect refusal(text.first_bytes(size)) is :not_a_save(_) }
-  expect refusal(text + text) is :not_a_save(_)
+  for size in 0..text.size {
+    expect problem_with(text.first_bytes(size)) is :not_a_save(_)
+  }
+
+  expect problem_with(text + text) is :not_a_save(_)
 }
 
 test "a save of other types isn't a save of these" {
@@ -31,8 +35,8 @@ test "a save of other types isn't a save of these" {
 }
 
 test "a misspelled field isn't skipped, which would lose what it holds" {
-  expect refusal(edited(sending().app, `"waiting"`, `"waitng"`)) is :not_a_save(_)
-  expect refusal(edited(sending().app, `"ticket":1`, `"tickt":1`)) is :not_a_save(_)
+  expect problem_with(edited(sending().app, `"waiting"`, `"waitng"`)) is :not_a_save(_)
+  expect problem_with(edited(sending().app, `"ticket":1`, `"tickt":1`)) is :not_a_save(_)
 }
 
 test "another version is unknown, whatever form it has" {
@@ -42,17 +46,17 @@ test "another version is unknown, whatever form it has" {
     next.replace(`"selected_tab":1`, `"selected_tab":9`),
     `{"stacks":0,"navstack_version":2}`,
   )
-  expect refusal(text) == :unknown_version(2)
-  expect "{refusal(text)}" == "the save has version 2, and only version 1 can be read"
+  expect problem_with(text) == :unknown_version(2)
+  expect "{problem_with(text)}" == "the save has version 2, and only version 1 can be read"
 }
 
 fn expect_broken(app: App, before: Str, after: Str, reason: Str) {
-  problem = refusal(edited(app, before, after))
+  problem = problem_with(edited(app, before, after))
   expect problem == :breaks_rules(reason) and "{problem}" == "the save is damaged: {reason}"
 }
 
 // The ids are catalog 0, account 1, kettle 2, orders 3, checkout 4 and address 5.
-test "screens that break the rules are refused" {
+test "screens that break the rules are rejected" {
   app = shopping().app
   expect_broken(app, `"tabs":[`, `"tabs":[[],`, "a tab is empty")
   expect_broken(app, `"flows":[`, `"flows":[[],`, "a flow is empty")
@@ -82,7 +86,7 @@ test "screens that break the rules are refused" {
 }
 
 // The ids are home 0, letter 1 and photo 2, and sent will be 3.
-test "a waiting navigation that breaks the rules is refused" {
+test "a waiting navigation that breaks the rules is rejected" {
   app = sending().app
   impossible = "the waiting navigation is impossible, since"
   expect_broken(app, `"back"`, `"back","back"`, "{impossible} a tab's first screen can't be closed")
@@ -98,7 +102,7 @@ test "a waiting navigation that breaks the rules is refused" {
   expect_broken(app, `],"question":1,"about":1`, `,"back"],"question":1,"about":3`, stays)
 }
 
-test "a yes is refused unless its screen is guarded, would leave and isn't being asked" {
+test "a yes is rejected unless its screen is guarded, would leave and isn't being asked" {
   var app = sending().app
   app.set_guard(app.tabs()[0][0].id, true)
   bad_yes = "a yes is repeated, or is from a screen that can't have given it"
@@ -106,7 +110,7 @@ test "a yes is refused unless its screen is guarded, would leave and isn't being
   expect_broken(app, `"agreed":[2]`, "\"agreed\":[2,{each(0..4)}]", bad_yes)
 }
 
-test "a waiting navigation is refused if it needs more ids than are left" {
+test "a waiting navigation is rejected if it needs more ids than are left" {
   (step, needed) = each(
     (`"back_to_root"`, 1),
     (`{"present":{"destination":"a","wants_result":false,"is_guarded":false}}`, 2),
@@ -120,12 +124,12 @@ test "a waiting navigation is refused if it needs more ids than are left" {
   expect app.answer(sending().about_letter.id, :yes).entered.size == needed
 
   too_late = text.replace(`"next_screen":3`, "\"next_screen\":{(1 << 56) - needed + 1}")
-  expect refusal(too_late) == :breaks_rules("the waiting navigation would run out of ids")
+  expect problem_with(too_late) == :breaks_rules("the waiting navigation would run out of ids")
 }
 
 // Goes on from a navigator to the end, and checks that nothing is lost or given out twice.
 fn expect_sound(edit app: App) {
-  var seen = (app.tabs() + app.flows()).flat_map(stack => stack)
+  var seen = open_screens(app)
   expect (app.tabs() + app.flows()).all(stack => not stack.is_empty())
   var reports = List<Report<Text, Int>>(), questions = List<QuestionId>()
   for round in 0..3 {
@@ -153,7 +157,7 @@ fn expect_sound(edit app: App) {
   }
 }
 
-test "a save with any one digit changed is either refused or sound" {
+test "a save with any one digit changed is either rejected or sound" {
   text = each(shopping().app, sending().app).save()
   var accepted = 0
   for at, byte in text.bytes {
