@@ -2,13 +2,9 @@
 # Uses the package as another program would. `stet add` and an importer's release prove things
 # that the gate doesn't, so run this from the project's top after changing a claim or a signature.
 set -eu
-package=$PWD
-folder=$(mktemp -d)
-trap 'rm -rf "$folder"' EXIT
-stet new "$folder" tool empty > /dev/null
-cd "$folder"
-stet add "$package" local/navstack
-rm -f src/main.tests
+. test/importing.sh
+
+start command tool empty
 
 # A program that saves nothing needs no JSON, no permission and no `stet accept`.
 cat > src/main.stet <<'END'
@@ -24,8 +20,7 @@ fn main() {
   Console.print("{app.current().destination}")
 }
 END
-stet release
-test "$(out/main)" = 3s
+release_prints 3s
 
 # Nor does an update need `==`, which a Path doesn't have.
 cat > src/main.stet <<'END'
@@ -39,10 +34,11 @@ fn main() {
   Console.print("{app.current().destination.file}")
 }
 END
-stet release
-test "$(out/main)" = invoice.txt
+release_prints invoice.txt
 
-# These indexes rest on the package's claims, so the release proves those for a stored function.
+# Unlike the program with a stored function in test/releases.sh, this one asks for its own indexes
+# to be proved. They rest on the package's claims, so its release proves those again for its own
+# types. That's slow, and it's the only test that they can be proved for a stored function.
 cat > src/main.stet <<'END'
 must only panic explicitly
 
@@ -63,8 +59,7 @@ fn main() {
   Console.print("{app.tabs()[app.selected_tab()][0].destination.f(4)}")
 }
 END
-stet release
-test "$(out/main)" = 2
+release_prints 2
 
 # A program can save types that hold floats, or that are recursive.
 cat > src/main.stet <<'END'
@@ -81,8 +76,7 @@ fn main() {
 }
 END
 stet accept
-stet release
-test "$(out/main)" = true
+release_prints true
 
 # The README's nth example prints this as its last line.
 example() {

@@ -2,17 +2,7 @@
 # Releases the kinds of program that can use the package. Each has passed `stet build` by then, so
 # its author would only meet a refusal on the day that it ships. A release runs its tests too.
 set -eu
-package=$PWD
-folder=$(mktemp -d)
-trap 'rm -rf "$folder"' EXIT
-
-# Makes a project with this name from a starter, goes to it, and adds the package.
-start() {
-  cd "$folder"
-  stet new "$@" > /dev/null
-  cd "$1"
-  stet add "$package" local/navstack
-}
+. test/importing.sh
 
 start page web
 cat > site/src/app.stet <<'END'
@@ -88,8 +78,9 @@ for caller in python js wasm c; do
   stet release wizard.stet --lib $caller -o dist/$caller
 done
 
+# These destinations hold a stored function, and the release must need none of the package's claims.
+# slow/importer.sh has a program like this one whose release does need them.
 start command tool empty
-rm -f src/main.tests
 cat > src/main.stet <<'END'
 import local/navstack { Navigator, to }
 
@@ -104,5 +95,4 @@ fn main() {
   Console.print("{app.current().destination.f(4)}")
 }
 END
-stet release
-test "$(out/main)" = 8
+release_prints 8
