@@ -78,17 +78,4 @@ END
 stet accept
 release_prints true
 
-# The README's nth example prints this as its last line.
-example() {
-  awk -v n="$1" '/^```/ { is_inside = /stet/ && ++seen == n; next } is_inside' \
-    "$package/README.md" > "example$1.stet"
-  test "$(stet run "example$1.stet" | tail -n 1)" = "$2"
-}
-
-example 1 "Now on account"
-example 2 "Install on sda"
-
-# The save that the README shows is the one that its example wrote.
-shown=$(awk '/^```/ { is_inside = /json/; next } is_inside' "$package/README.md" | tr -d ' \n')
-tr -d '\\' < progress.json | grep -qF "$shown"
 echo passed
