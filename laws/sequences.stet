@@ -204,8 +204,10 @@ internal fn screen_stays_until_it_leaves(edit app: App, calls: [Call], place: Pl
         is_counted(app.layout, stack, place.height, :screen(screen.id))
       }
 
-      // So the screen itself left, and `gone` can be no other.
+      // So the screen itself left.
       prove tally(report.left, :exactly(screen)) > 0
+
+      // Its id is in `left` only once, so `gone` can be no other.
       proof same_screen(report.left, screen, gone)
       return gone == screen
     }
